@@ -12,4 +12,4 @@
 4. Damage costs me only the blocks that it touches. Reading resumes at the next good one.
 5. Inverting the tape's polarity changes nothing.
 6. An hour of tape reads in seconds, and in no more memory than a minute does.
-7. A command never overwrites its own input, or leaves me half an output file.
+7. A command never overwrites the input file that I named, or leaves me half an output file.
