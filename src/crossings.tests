@@ -1,0 +1,67 @@
+import random
+
+fn crossings_in(samples: [i16], piece_size: Size = 10_000) -> List<Int> {
+  var detector = Detector(), times = List<Int>()
+  for piece in samples.chunks(piece_size) { detector.feed(piece, time => times.push(time)) }
+  times
+}
+
+// The plain version adds up both windows afresh for every sample.
+fn plain_crossings(samples: [i16]) -> List<Int> {
+  var times = List<Int>(), previous = 0, side = 0
+  for end in 1..=samples.size {
+    short = samples[..end].last_items(10).sum(sample => max(Int(sample), -32_767))
+    long = samples[..end].last_items(320).sum(sample => max(Int(sample), -32_767))
+    output = 32 * short - long
+    if output != 0 and output.sign() != side {
+      times.push((end - 1) * 4096 + 4096 * previous / (previous - output))
+      side = output.sign()
+    }
+
+    previous = output
+  }
+
+  times
+}
+
+// Runs of silence, of faint sound and of the loudest samples, which give ties and large sums.
+fn awkward_sound(seed: Int, size: Size) -> List<i16> {
+  var rng = random.new(seed), samples = List<i16>()
+  while samples.size < size {
+    sample = [0, 0, 1, -1, 32_767, -32_768, rng.between(-32_768, 32_767)][rng.below(7)]
+    samples.grow_by([1, 1, 1, 3, 10, 20, 400][rng.below(7)], i16(sample))
+  }
+
+  samples.truncate(size)
+  samples
+}
+
+test "a square wave's crossings are as far apart as its edges" {
+  times = crossings_in(List.filled_by(2000, i => i16(if i / 20 % 2 == 0 { 900 } else { 100 })))
+  expect times.size > 80
+  for i in times.size - 70..times.size { expect times[i] - times[i - 1] == 20 * ticks_per_sample }
+}
+
+test "matches the plain version, however the sound is cut up" {
+  samples = awkward_sound(each(0..12), 5000)
+  expected = plain_crossings(samples)
+  for piece_size in [1, 63, 64, 65, 2047, 2049, 5000] {
+    expect crossings_in(samples, piece_size) == expected
+  }
+}
+
+test "matches the plain version on any samples" (samples: List<i16>) {
+  expect crossings_in(samples) == plain_crossings(samples)
+}
+
+test "the totals can wrap" {
+  loud = List.filled_by(80_000, i => i16(if i / 20 % 2 == 0 { 32_767 } else { 30_000 }))
+  times = crossings_in(loud)
+  for i in times.size - 3900..times.size { expect times[i] - times[i - 1] == 20 * ticks_per_sample }
+}
+
+test "inverting any sound leaves its crossings where they were" (seed: u32) {
+  samples = awkward_sound(seed, 5000)
+  expect crossings_in(samples.map(sample => i16(min(-Int(sample), 32_767))))
+    == crossings_in(samples)
+}
