@@ -1,6 +1,7 @@
 import random
 import ./block { Block }
 import ./pattern { Pattern }
+import ./reader { Reader }
 import ./recorder
 
 pub fn some_patterns(count: Size, seed: Int = 1) -> List<Pattern> {
@@ -16,4 +17,10 @@ pub fn tape_of(blocks: [Block]) -> List<i16> {
   var tape = List<i16>()
   recorder.record(blocks, samples => tape.extend(samples))
   tape
+}
+
+pub fn blocks_on(tape: [i16], piece_size: Size = 10_000) -> List<Block> {
+  var reader = Reader(), blocks = List<Block>()
+  for piece in tape.chunks(piece_size) { reader.feed(piece, good => blocks.push(good)) }
+  blocks
 }
