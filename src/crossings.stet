@@ -10,7 +10,7 @@ pub const ticks_per_sample = 4096
 
 const short_window = 10
 const long_window = 320
-const batch_size = 2048
+pub const batch_size = 2048
 
 pub type Detector {
   // Running totals of the samples: those of the long window before this batch, and then its own.

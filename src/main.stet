@@ -4,19 +4,27 @@ import io
 import system
 import ./block
 import ./notation
+import ./reader { Reader }
 import ./recorder
+import ./tally { Gap, Tally }
 import ./wav
 
 // Keeps a drum machine's patterns on a simulated cassette.
 type Command =
   | record(patterns: cli.FileOrDash, Record)  // record a file of patterns as a tape
+  | read(tape: cli.FileOrDash, Read)  // print a tape's patterns, and report any that are lost
 
 data Record {
   out: cli.FileOrDash,  // the WAV file to write, or - for standard output
 }
 
+data Read {
+  out: cli.FileOrDash?,  // save the patterns here instead of printing them
+}
+
 Command is cli.Cli
 Record is cli.Cli { out as "-o --out TAPE" }
+Read is cli.Cli { out as "-o --out PATTERNS" }
 
 // Something is wrong with what the user asked for, so the command can't run.
 type Refusal { message: Text }
@@ -48,10 +56,58 @@ fn record(input: Path?, out: Path?) {
   })
 }
 
+type NothingReadable {}
+
+fn report_lost(gap: Gap?) {
+  Gap { first, last } = gap else return
+  io.print_error(if first == last { "lost block {first}" } else { "lost blocks {first} to {last}" })
+}
+
+fn write_patterns(edit tape: wav.Source, edit tally: Tally, add: fn([u8]) fails io.Error) {
+  var reader = Reader()
+  is_whole = tape.play(samples => reader.feed(samples, good => {
+    :next(lost_before) = tally.admit(good) else return
+    report_lost(lost_before)
+    if tally.recovered > 1 { add("\n") }
+    add(notation.format(good.pattern))
+  }))
+
+  if not is_whole {
+    io.print_error("the file ends before its header says that it should")
+  }
+
+  // Failing keeps an empty file from replacing an earlier reading.
+  if tally.recovered == 0 { fail NothingReadable {} }
+}
+
+// Returns the exit code, which is 0 only if every block came back.
+fn read(input: Path?, out: Path?) -> u8 {
+  refuse_to_overwrite(input, out)
+  var tape = wav.open(io.reader_or_stdin(input)), tally = Tally()
+  io.save_or_print(
+    out,
+    add => write_patterns(edit tape, edit tally, add),
+  ) catch NothingReadable(_) {
+    io.print_error("no block could be read: the tape is blank, or all of its blocks are lost")
+    return 1
+  }
+
+  report_lost(tally.lost_at_end())
+  if tally.strays > 0 {
+    strays = tally.strays.with_noun("block", "blocks")
+    io.print_error("ignored {strays} from another recording, or out of order")
+  }
+
+  count = tally.recording?.count else panic("a block was read")
+  io.print_error("recovered {tally.recovered} of {count}, lost {count - tally.recovered}")
+  if tally.is_perfect() { 0 } else { 1 }
+}
+
 // Returns the exit code.
 fn run(command: Command) -> u8 {
   match command {
     :record(patterns, options) => record(patterns.path(), options.out.path())
+    :read(tape, options) => return read(tape.path(), options.out?.path())
   }
 
   0
@@ -62,6 +118,7 @@ fn main() -> u8 {
   run(command) catch e {
     message = match e {
       Refusal(refusal) => refusal.message
+      wav.Problem(problem) => problem.message
       io.Error(error) => "{error}"
     }
 

@@ -61,3 +61,127 @@ test "whatever fails, record leaves the old tape or the whole new one" with scen
     check_all_or_nothing("record beats -o tape")
   })
 }
+
+fn recorded(patterns: Str) -> List<u8> {
+  expect run_command("record - -o tape", input: patterns) == CommandResult {}
+  bytes_of("tape")
+}
+
+fn read_tape(tape: [u8]) -> CommandResult { run_command("read -", input: tape) }
+
+// The offset of a block in a WAV file.
+fn start_of(number: Int) -> Int { 44 + 2 * (4410 + (number - 1) * 12_480) }
+
+// Those of the three patterns that have these numbers.
+fn only(numbers: [Int]) -> Text {
+  numbers.map(n => "{beats.split_text("\n\n").get(n - 1)?.trim() else ""}\n").join("\n")
+}
+
+const perfect = CommandResult { stdout: beats, stderr: "recovered 3 of 3, lost 0\n" }
+
+const blank = CommandResult {
+  exit_code: 1,
+  stderr: "no block could be read: the tape is blank, or all of its blocks are lost\n",
+}
+
+test "read gives back the file that was recorded" with scenarios {
+  with_tool(() => {
+    expect read_tape(recorded(beats)) == perfect
+    expect run_command("read tape -o again") == CommandResult { ..perfect, stdout: "" }
+    expect read_file("again") == beats
+    expect run_command("read tape -o tape") == refused("the output would overwrite the input")
+  })
+}
+
+test "read names each lost block, and gives back the rest" with scenarios {
+  (lost, report) = each(
+    ([1] + List<Int>(), "lost block 1\n"),
+    ([2] + List<Int>(), "lost block 2\n"),
+    ([3] + List<Int>(), "lost block 3\n"),
+    ([1, 2] + List<Int>(), "lost blocks 1 to 2\n"),
+    ([2, 3] + List<Int>(), "lost blocks 2 to 3\n"),
+    ([1, 3] + List<Int>(), "lost block 1\nlost block 3\n"),
+  )
+
+  with_tool(() => {
+    var tape = recorded(beats)
+    for number in lost {
+      tape[start_of(number) + 9000..start_of(number) + 9400].fill(0)
+    }
+
+    expect read_tape(tape) == CommandResult {
+      exit_code: 1,
+      stdout: only([1, 2, 3].filter(number => not lost.has(number))),
+      stderr: "{report}recovered {3 - lost.size} of 3, lost {lost.size}\n",
+    }
+  })
+}
+
+test "a tape with nothing readable doesn't replace an earlier reading" with scenarios {
+  with_tool(() => {
+    var tape = recorded(beats)
+    tape[44..].fill(0)
+    expect run_command("read - -o beats", input: tape) == blank
+    expect read_file("beats") == beats
+  })
+}
+
+test "what's left of a recording that was taped over isn't passed off as the new one"
+    with scenarios {
+  with_tool(() => {
+    older = recorded(beats.replace("tempo 300", "tempo 299"))
+    expect read_tape(recorded(beats)[..start_of(3)] + older[start_of(3)..]) == CommandResult {
+      exit_code: 1,
+      stdout: only([1, 2]),
+      stderr: "lost block 3\nignored 1 block from another recording, or out of order\n"
+        + "recovered 2 of 3, lost 1\n",
+    }
+  })
+}
+
+test "a file that's cut short is read as far as it goes" with scenarios {
+  with_tool(() => {
+    expect read_tape(recorded(beats)[..start_of(2) + 1]) == CommandResult {
+      exit_code: 1,
+      stdout: only([1]),
+      stderr: "the file ends before its header says that it should\nlost blocks 2 to 3\n"
+        + "recovered 1 of 3, lost 2\n",
+    }
+  })
+}
+
+test "read accepts the headers that other programs write" with scenarios {
+  with_tool(() => {
+    tape = recorded(beats)
+    odd_chunk = concat(["LIST", u32(3).le_bytes(), "abc", [u8(0)]])
+    expect read_tape(tape[..36] + odd_chunk + tape[36..] + odd_chunk) == perfect
+    expect read_tape(wav.header(none) + tape[44..]) == perfect
+
+    var extensible = tape[..36] + List.filled(24, u8(0)) + tape[36..]
+    extensible.store_le32(16, 40)
+    extensible.store_le16(20, 0xfffe)
+    extensible.store_le16(44, 1)
+    expect read_tape(extensible) == perfect
+  })
+}
+
+test "read refuses a file that isn't a tape" with scenarios {
+  with_tool(() => {
+    header = wav.header(0)
+    expect run_command("read beats") == refused("the tape isn't a WAV file")
+    damaged = refused("the tape's WAV header is damaged or incomplete")
+    for size in 12..44 { expect read_tape(header[..size]) == damaged }
+    expect read_tape(header[..12] + header[36..]) == damaged
+    expect read_tape(header[..36] + concat(["JUNK", u32(0xffff_ffff).le_bytes()])) == damaged
+
+    // These are the format's code, the channels, the rate and the bits in a sample.
+    for at in [20, 22, 24, 34] {
+      var other = copy header
+      other[at] += 2
+      expect read_tape(other)
+        == refused("a tape has to be mono 16-bit PCM, at 44,100 samples a second")
+    }
+
+    expect read_tape(header) == blank
+  })
+}

@@ -12,12 +12,27 @@ pub fn Reader.new() -> Reader {
 
 // Takes the tape's next samples, and passes `found` each good block that they complete.
 pub fn Reader.feed<E>(edit self, samples: [i16], found: fn(Block) fails E) {
-  // Apart from what `found` does, the reader's fixed arrays are all the memory that a tape needs.
+  for batch in samples.chunks(crossings.batch_size) {
+    if @read_batch(batch) is some(good) { found(good) }
+  }
+}
+
+fn Reader.read_batch(edit self, batch: [i16]) -> Block? {
+  // The reader's fixed arrays are all the memory that decoding needs.
   claim never allocates
 
-  @detector.feed(samples, time => {
+  var found: Block? = none
+  @detector.feed(batch, time => {
     @clock.cross(time, bit => {
-      if @deframer.push(bit) and block.decode(@deframer.frame) is some(good) { found(good) }
+      if @deframer.push(bit) and block.decode(@deframer.frame) is some(good) {
+        if found is not none {
+          panic("a batch is shorter than a block, even at the top speed")
+        }
+
+        found = good
+      }
     })
   })
+
+  found
 }

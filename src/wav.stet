@@ -1,4 +1,5 @@
 // Tapes are WAV files: mono, 16 bits, 44,100 samples a second.
+import io
 
 pub const sample_rate = 44_100
 
@@ -25,8 +26,91 @@ pub fn header(sample_count: Size?) -> List<u8> {
 }
 
 // Replaces `bytes` with the samples' bytes.
-pub fn encode_samples(samples: [i16], edit bytes: List<u8>) {
+pub simd fn encode_samples(samples: [i16], edit bytes: List<u8>) {
   bytes.grow_to(2 * samples.size, 0)
   bytes.truncate(2 * samples.size)
   for i, sample in samples { bytes.store_le16(2 * i, u16.wrap(sample)) }
+}
+
+pub table Problem | message: Str {
+  not_wav         | "the tape isn't a WAV file"
+  bad_header      | "the tape's WAV header is damaged or incomplete"
+  other_format    | "a tape has to be mono 16-bit PCM, at 44,100 samples a second"
+}
+
+const piece_bytes = 64 * 1024
+
+// A WAV file whose header has been read.
+pub type Source { input: io.Reader, pub readonly sample_count: Size? }
+
+pub fn open(take input: io.Reader) -> Source {
+  if input.fill(12) < 12 or input.buffered()[..4] != "RIFF" or input.buffered()[8..12] != "WAVE" {
+    fail Problem.not_wav
+  }
+
+  input.skip(12)
+  var has_format = false
+  loop {
+    size = if input.fill(8) >= 8 { input.buffered().load_le32(4) } else { fail Problem.bad_header }
+    is_format = input.buffered().starts_with("fmt ")
+    is_data = input.buffered().starts_with("data")
+    input.skip(8)
+    if is_data {
+      if not has_format { fail Problem.bad_header }
+      return Source { input, sample_count: if size == unknown_size { none } else { Int(size) / 2 } }
+    }
+
+    if is_format {
+      _ = input.fill(longest_format)
+      check_format(input.buffered().first_items(min(Int(size), longest_format)))
+      has_format = true
+    }
+
+    discard(edit input, Int(size).round_up(2))
+  }
+}
+
+const longest_format = 40
+
+fn check_format(format: [u8]) {
+  if format.size < 16 { fail Problem.bad_header }
+
+  // The "extensible" format keeps the real code further on.
+  code = if format.le16(0) == 0xfffe { format.le16(24) } else { format.le16(0) }
+  is_ours =
+    code == 1 and format.le16(2) == 1 and format.le32(4) == sample_rate and format.le16(14) == 16
+  if not is_ours { fail Problem.other_format }
+}
+
+// Passes over a chunk without holding it, since its size may be anything.
+fn discard(edit input: io.Reader, size: Size) {
+  var left = size
+  while left > 0 {
+    available = min(input.fill(1), left)
+    if available == 0 { fail Problem.bad_header }
+    input.skip(available)
+    left -= available
+  }
+}
+
+// Passes `play` all the samples, a piece at a time. Returns false if there were fewer than the
+// header promised.
+pub fn Source.play<E>(edit self, play: fn([i16]) fails E) -> Bool {
+  var samples = List.filled(piece_bytes / 2, i16(0)), left = @sample_count
+  while left != 0 {
+    count = min(min(@input.fill(2) / 2, samples.size), left else samples.size)
+    if count == 0 { return left is none }
+    decode_samples(@input.buffered()[..2 * count], edit samples[..count])
+    @input.skip(2 * count)
+    left = left.map(n => n - count)
+    play(samples[..count])
+  }
+
+  true
+}
+
+simd fn decode_samples(bytes: [u8], edit samples: [i16]) {
+  require bytes.size == 2 * samples.size
+
+  for i in 0..samples.size { samples[i] = i16.wrap(bytes.load_le16(2 * i)) }
 }

@@ -24,6 +24,16 @@ beats=$(dirname "$0")/../examples/beats.txt
 expect_exit 0 "$PROGRAM" record "$beats" -o tape.wav
 "$PROGRAM" record - -o - < "$beats" | cmp - tape.wav
 
+expect_exit 0 "$PROGRAM" read tape.wav
+cmp out "$beats"
+
+# A pipe that delivers an odd number of bytes at a time splits samples and the header.
+dd if=tape.wav bs=7 2> /dev/null | "$PROGRAM" read - | cmp - "$beats"
+
+head -c 70000 tape.wav > short.wav
+expect_exit 1 "$PROGRAM" read short.wav
+expect_text err 'lost blocks 3 to 5'
+
 expect_exit 2 "$PROGRAM" record missing -o tape.wav
 expect_text err 'no such file or folder'
 
