@@ -3,6 +3,7 @@ import ./block { Block }
 import ./pattern { Pattern }
 import ./reader { Reader }
 import ./recorder
+import ./wear { Ager, Wear }
 
 pub fn some_patterns(count: Size, seed: Int = 1) -> List<Pattern> {
   var rng = random.new(seed)
@@ -23,4 +24,10 @@ pub fn blocks_on(tape: [i16], piece_size: Size = 10_000) -> List<Block> {
   var reader = Reader(), blocks = List<Block>()
   for piece in tape.chunks(piece_size) { reader.feed(piece, good => blocks.push(good)) }
   blocks
+}
+
+pub fn worn(tape: [i16], faults: Wear, seed: Int = 1, piece_size: Size = 10_000) -> List<i16> {
+  var ager = Ager(faults, seed), samples = List<i16>()
+  for piece in tape.chunks(piece_size) { samples.append(ager.feed(piece)) }
+  samples + ager.finish()
 }
