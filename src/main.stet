@@ -8,14 +8,27 @@ import ./reader { Reader }
 import ./recorder
 import ./tally { Gap, Tally }
 import ./wav
+import ./wear { Ager, Wear }
 
 // Keeps a drum machine's patterns on a simulated cassette.
 type Command =
   | record(patterns: cli.FileOrDash, Record)  // record a file of patterns as a tape
+  | age(tape: cli.FileOrDash, Age)  // make a worn copy of a tape
   | read(tape: cli.FileOrDash, Read)  // print a tape's patterns, and report any that are lost
 
 data Record {
-  out: cli.FileOrDash,  // the WAV file to write, or - for standard output
+  out: cli.FileOrDash,  // the WAV file to write
+}
+
+data Age {
+  out: cli.FileOrDash,  // the WAV file to write
+  years: wear.Years = 0.0,  // time in a drawer, which sets the next three unless they're given
+  wow: wear.Wow?,  // how far the speed swings (0.25 a year)
+  hiss: wear.Hiss?,  // the noise's level against the recording's (1 a year)
+  stretch: wear.Stretch?,  // how much longer the tape gets (0.5 a year)
+  dropouts: wear.Dropouts = 0.0,  // brief losses of signal, a minute
+  invert: Bool,  // reverse the polarity
+  seed: Int = 1,  // the same seed gives the same wear
 }
 
 data Read {
@@ -24,6 +37,14 @@ data Read {
 
 Command is cli.Cli
 Record is cli.Cli { out as "-o --out TAPE" }
+
+Age is cli.Cli {
+  out as "-o --out WORN",
+  wow as "--wow PERCENT",
+  hiss as "--hiss PERCENT",
+  stretch as "--stretch PERCENT"
+}
+
 Read is cli.Cli { out as "-o --out PATTERNS" }
 
 // Something is wrong with what the user asked for, so the command can't run.
@@ -56,6 +77,36 @@ fn record(input: Path?, out: Path?) {
   })
 }
 
+fn Age.faults(self) -> Wear {
+  by_age = wear.after_years(@years)
+  Wear {
+    wow: @wow else by_age.wow,
+    hiss: @hiss else by_age.hiss,
+    stretch: @stretch else by_age.stretch,
+    dropouts: @dropouts,
+    invert: @invert,
+  }
+}
+
+const cut_short = "the file ends before its header says that it should"
+
+fn age(input: Path?, out: Path?, faults: Wear, seed: Int) {
+  refuse_to_overwrite(input, out)
+  var tape = wav.open(io.reader_or_stdin(input))
+  io.save_or_print(out, add => {
+    var ager = Ager(faults, seed), bytes = List<u8>()
+    add(wav.header(tape.sample_count.map(count => ager.worn_size(count))))
+    is_whole = tape.play(samples => {
+      wav.encode_samples(ager.feed(samples), edit bytes)
+      add(bytes)
+    })
+
+    if not is_whole { fail Refusal { message: cut_short } }
+    wav.encode_samples(ager.finish(), edit bytes)
+    add(bytes)
+  })
+}
+
 type NothingReadable {}
 
 fn report_lost(gap: Gap?) {
@@ -72,9 +123,7 @@ fn write_patterns(edit tape: wav.Source, edit tally: Tally, add: fn([u8]) fails 
     add(notation.format(good.pattern))
   }))
 
-  if not is_whole {
-    io.print_error("the file ends before its header says that it should")
-  }
+  if not is_whole { io.print_error(cut_short) }
 
   // Failing keeps an empty file from replacing an earlier reading.
   if tally.recovered == 0 { fail NothingReadable {} }
@@ -107,6 +156,7 @@ fn read(input: Path?, out: Path?) -> u8 {
 fn run(command: Command) -> u8 {
   match command {
     :record(patterns, options) => record(patterns.path(), options.out.path())
+    :age(tape, options) => age(tape.path(), options.out.path(), options.faults(), options.seed)
     :read(tape, options) => return read(tape.path(), options.out?.path())
   }
 

@@ -3,6 +3,8 @@ import server/scenarios {
   CommandResult, check_all_or_nothing, read_file, read_file_bytes, run_command, write_file,
 }
 
+import ./helpers
+
 const beats = """
   pattern One
   tempo 120
@@ -183,5 +185,57 @@ test "read refuses a file that isn't a tape" with scenarios {
     }
 
     expect read_tape(header) == blank
+  })
+}
+
+test "an aged tape has a true header, and reads back" with scenarios {
+  with_tool(() => {
+    fresh = recorded(beats)
+    expect run_command("age tape -o worn --years 20 --invert") == CommandResult {}
+    worn = bytes_of("worn")
+    expect worn.size > fresh.size and worn.load_le32(40) == worn.size - 44
+    expect read_tape(worn) == perfect
+
+    expect run_command("age - -o open --years 20 --invert", input: wav.header(none) + fresh[44..])
+      == CommandResult {}
+    expect bytes_of("open") == wav.header(none) + worn[44..]
+
+    expect run_command("age tape -o ruined --years 200") == CommandResult {}
+    expect run_command("read ruined") == blank
+  })
+}
+
+test "each of age's options reaches the model, and overrides the years" with scenarios {
+  with_tool(() => {
+    fresh = recorded(beats)
+    _ = run_command("age tape -o same --years 50 --wow 0 --hiss 0 --stretch 0")
+    expect bytes_of("same") == fresh
+
+    _ = run_command(
+      "age tape -o worn --wow 1 --hiss 2 --stretch 3 --dropouts 400 --invert --seed 5"
+    )
+    faults = Wear { wow: 1.0, hiss: 2.0, stretch: 3.0, dropouts: 400.0, invert: true }
+    expect bytes_of("worn")[44..].load_le16s(n => i16.wrap(n))
+      == helpers.worn(fresh[44..].load_le16s(n => i16.wrap(n)), faults, seed: 5)
+  })
+}
+
+test "age refuses bad options and bad tapes, and writes nothing" with scenarios {
+  with_tool(() => {
+    fresh = recorded(beats)
+    for option in ["wow=51", "hiss=-1", "stretch=nan", "dropouts=inf", "years=201"] {
+      expect run_command("age tape -o worn --{option}").exit_code == 2
+    }
+
+    expect run_command("age - -o worn", input: fresh[..9000]) == refused(cut_short)
+    expect run_command("age tape -o tape") == refused("the output would overwrite the input")
+    expect read_file_bytes("worn") is none and bytes_of("tape") == fresh
+  })
+}
+
+test "whatever fails, age and read leave the old file or the whole new one" with scenarios {
+  with_tool(() => {
+    _ = recorded(only([1]))
+    check_all_or_nothing(each("age tape -o beats --years 5", "read tape -o beats"))
   })
 }

@@ -1,6 +1,7 @@
 import random
-import ./helpers { blocks_on, some_blocks, tape_of }
+import ./helpers { blocks_on, some_blocks, tape_of, worn }
 import ./recorder { leader_samples, samples_per_block }
+import ./wear { Wear }
 
 fn start_of(number: Int) -> Int { leader_samples + (number - 1) * samples_per_block }
 
@@ -70,4 +71,45 @@ test "a tape can start and stop anywhere" {
   saved = some_blocks(3)
   expect blocks_on(tape_of(saved)[start_of(1) + 3000..start_of(3) + 9000]) == [saved[1]]
   expect blocks_on(tape_of(saved)[start_of(2)..start_of(3)]) == [saved[1]]
+}
+
+type Tenths = Int where 0 <= it <= 10
+
+test "any mix of faults up to 20 years' worth loses nothing" (
+  wow: Tenths,
+  hiss: Tenths,
+  stretch: Tenths,
+  invert: Bool,
+  seed: u32,
+) {
+  saved = some_blocks(4, seed)
+  mild = Wear { wow: F64(wow) / 2.0, hiss: 2.0 * F64(hiss), stretch: F64(stretch), invert }
+  expect blocks_on(worn(tape_of(saved), mild, seed)) == saved
+}
+
+test "however worn a tape is, it gives no wrong block, and the same ones inverted" {
+  saved = some_blocks(20)
+  tape = tape_of(saved)
+  var partly_read = 0
+  for years in 20..=120 by 4 {
+    faults = Wear { ..wear.after_years(F64(years)), dropouts: F64(years) }
+    found = blocks_on(worn(tape, faults, seed: years))
+    expect found.all(good => good == saved[good.number - 1])
+    expect blocks_on(worn(tape, Wear { ..faults, invert: true }, seed: years)) == found
+    if 0 < found.size < saved.size { partly_read += 1 }
+  }
+
+  expect partly_read >= 5
+}
+
+test "dropouts cost only the blocks that they land on" (seed: u32) {
+  saved = some_blocks(6, seed)
+  tape = tape_of(saved)
+  played = worn(tape, Wear { dropouts: 150.0 }, seed)
+  found = blocks_on(played)
+  for good in saved {
+    from = start_of(good.number)
+    to = from + samples_per_block
+    if played[from..to] == tape[from..to] { expect found.has(good) }
+  }
 }

@@ -11,11 +11,11 @@ import ./recorder
 import ./wav
 
 // The limits on wow and stretch keep the tape moving forward.
-pub type Wow = F64 where 0.0 <= it <= 50.0, "is a percentage from 0 to 50"
-pub type Stretch = F64 where 0.0 <= it <= 100.0, "is a percentage from 0 to 100"
-pub type Hiss = F64 where 0.0 <= it <= 400.0, "is a percentage from 0 to 400"
-pub type Dropouts = F64 where 0.0 <= it <= 6000.0, "is a number a minute, from 0 to 6000"
-pub type Years = F64 where 0.0 <= it <= 200.0, "is a number from 0 to 200"
+pub type Wow = F64 where 0.0 <= it <= 50.0, "has to be a percentage from 0 to 50"
+pub type Stretch = F64 where 0.0 <= it <= 100.0, "has to be a percentage from 0 to 100"
+pub type Hiss = F64 where 0.0 <= it <= 400.0, "has to be a percentage from 0 to 400"
+pub type Dropouts = F64 where 0.0 <= it <= 6000.0, "has to be a number a minute, from 0 to 6000"
+pub type Years = F64 where 0.0 <= it <= 200.0, "has to be a number from 0 to 200"
 
 pub data Wear {
   wow: Wow = 0.0,
