@@ -6,6 +6,7 @@ import ./block
 import ./notation
 import ./reader { Reader }
 import ./recorder
+import ./survey
 import ./tally { Gap, Tally }
 import ./wav
 import ./wear { Ager, Wear }
@@ -15,6 +16,7 @@ type Command =
   | record(patterns: cli.FileOrDash, Record)  // record a file of patterns as a tape
   | age(tape: cli.FileOrDash, Age)  // make a worn copy of a tape
   | read(tape: cli.FileOrDash, Read)  // print a tape's patterns, and report any that are lost
+  | survey(Survey)  // show how much wear a tape can survive
 
 data Record {
   out: cli.FileOrDash,  // the WAV file to write
@@ -35,6 +37,11 @@ data Read {
   out: cli.FileOrDash?,  // save the patterns here instead of printing them
 }
 
+data Survey {
+  blocks: block.Number = 200,  // how many made-up patterns to record
+  seed: Int = 1,               // the same seed gives the same patterns and wear
+}
+
 Command is cli.Cli
 Record is cli.Cli { out as "-o --out TAPE" }
 
@@ -46,6 +53,7 @@ Age is cli.Cli {
 }
 
 Read is cli.Cli { out as "-o --out PATTERNS" }
+Survey is cli.Cli
 
 // Something is wrong with what the user asked for, so the command can't run.
 type Refusal { message: Text }
@@ -158,6 +166,7 @@ fn run(command: Command) -> u8 {
     :record(patterns, options) => record(patterns.path(), options.out.path())
     :age(tape, options) => age(tape.path(), options.out.path(), options.faults(), options.seed)
     :read(tape, options) => return read(tape.path(), options.out?.path())
+    :survey(options) => io.write_stdout(survey.report(options.blocks, options.seed))
   }
 
   0

@@ -239,3 +239,13 @@ test "whatever fails, age and read leave the old file or the whole new one" with
     check_all_or_nothing(each("age tape -o beats --years 5", "read tape -o beats"))
   })
 }
+
+test "survey charts every fault" with scenarios {
+  with_tool(() => {
+    result = run_command("survey --blocks 2")
+    expect result.exit_code == 0 and result.stdout.starts_with("Blocks recovered, out of 2\n")
+    expect result.stdout.lines().count(line => line.contains(":")) == 5 + 1
+    expect result.stdout.ends_with("passed off as patterns: 0\n")
+    expect run_command("survey --blocks 0").exit_code == 2
+  })
+}
