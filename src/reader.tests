@@ -113,3 +113,13 @@ test "dropouts cost only the blocks that they land on" (seed: u32) {
     if played[from..to] == tape[from..to] { expect found.has(good) }
   }
 }
+
+test "reading resumes after damage on a tape that's worn as well" (damage: Damage, seed: u32) {
+  var rng = random.new(seed)
+  saved = some_blocks(3, seed)
+  tape = tape_of(saved)
+  from = rng.between(start_of(2), start_of(3))
+  spoiled = tape[..from] + damaged(tape[from..start_of(3)], damage, edit rng) + tape[start_of(3)..]
+  found = blocks_on(worn(spoiled, wear.after_years(20.0), seed))
+  expect found.first() == saved[0] and found.last() == saved[2]
+}
