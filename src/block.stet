@@ -99,12 +99,7 @@ pub proof fn damaged_byte_is_caught(good: Frame, damaged: Frame, at: Int) {
   require every i in 0..size { i == at or damaged[i] == good[i] }
   claim decode(good) is none or decode(damaged) is none
 
-  if at < checksum_at {
-    crc.crc32_shows_change(0, good[..60], at, damaged[at])
-    prove damaged[..60] == good[..60].with_item_at(at, damaged[at])
-  } else {
-    prove damaged[..60] == good[..60]
-  }
+  if at < checksum_at { crc.crc32_shows_change(0, good[..60], at, damaged[at]) }
 }
 
 // Numbers the patterns. Their id is a hash of them all, so the same patterns give the same tape.
