@@ -13,3 +13,14 @@
 5. Inverting the tape's polarity changes nothing.
 6. An hour of tape reads in seconds, and in no more memory than a minute does.
 7. A command never overwrites the input file that I named, or leaves me half an output file.
+
+## Other rules
+- In the standard layout, one blank line separates patterns, `swing` is always given, and voices come in the machine's order. Silent voices are left out, but a wholly silent pattern keeps its `kick` line.
+- A pattern file has no comments, since they couldn't come back from the tape. Its first mistake is reported with its line, and nothing is recorded. A file with no patterns is refused.
+- A good block whose number isn't above the last one given back, as after a splice, is ignored and counted, like one from another recording.
+- If no block can be read, `read` can't say how many were lost. It exits with 1, and leaves the `-o` file as it was. If only some are lost, it saves the rest.
+- A WAV that's shorter than its header says is read as far as it goes, with a warning, but `age` refuses it. A data size of 0xffffffff means "to the end of the input".
+- A WAV in any other format, such as stereo or 48 kHz, is refused rather than converted.
+- The same patterns always give the same tape, and the same options and `--seed` (1 by default) give the same wear.
+- `--wow`, `--hiss` and `--stretch` replace that part of `--years`. The limits are 200 years, 50% wow, 400% hiss, 100% stretch and 6,000 dropouts a minute.
+- A worn tape is padded with a little blank tape, so that wow never cuts off its end. Sound that's too loud clips.
