@@ -5,7 +5,6 @@
 //   swing 50
 //   kick  X.....x.X.......
 //   snare ....X..o....X...
-import arrays
 import ./pattern { Hit, Length, Pattern, Swing, Tempo, Track, Voice }
 
 const straight: Swing = 50
@@ -96,7 +95,8 @@ fn Draft.set_track(edit self, voice: Voice, symbols: [u8]) {
 fn Draft.finish(self) -> Pattern {
   tempo = @tempo else fail Mistake { line_number: @line_number, problem: :no_tempo }
   length = @length else fail Mistake { line_number: @line_number, problem: :no_voices }
-  tracks = arrays.map(@tracks, track => track else 0)
+  var tracks = [Track(0); pattern.voice_count]
+  for voice, track in @tracks { tracks[voice] = track else 0 }
   Pattern { name: @name, tempo, swing: @swing else straight, length, tracks }
 }
 
