@@ -1,0 +1,49 @@
+#!/bin/sh
+# Checks that the built program, $PROGRAM, writes the very tapes and readings that it wrote before
+# it was tuned, from files and from pipes. It runs in an empty folder.
+set -e
+set -u
+
+here=$(dirname "$0")
+
+# Prints the checksums of the patterns and the report, and the exit code.
+reading() {
+  code=0
+  "$PROGRAM" read "$1" > found 2> report || code=$?
+  echo "patterns $(cksum < found), report $(cksum < report), exit $code"
+}
+
+describe() {
+  from_file=$(reading "$1")
+  [ "$(cat "$1" | reading -)" = "$from_file" ]
+  echo "  tape $(cksum < "$1"), $from_file"
+}
+
+answers() {
+  awk -v count=1500 -f "$here/patterns.awk" > saved
+  "$PROGRAM" record saved -o fresh.wav
+  "$PROGRAM" record saved -o - | cmp - fresh.wav
+  echo fresh
+  describe fresh.wav
+
+  while read -r options; do
+    "$PROGRAM" age fresh.wav -o worn.wav $options
+    cat fresh.wav | "$PROGRAM" age - -o - $options | cmp - worn.wav
+    echo "$options"
+    describe worn.wav
+  done << END
+--years 20
+--years 45 --dropouts 10
+--years 60 --invert --seed 7
+--dropouts 200 --seed 2
+--wow 30 --seed 3
+--hiss 55 --invert
+--stretch 42
+--wow 50 --stretch 100 --hiss 400 --dropouts 6000
+END
+
+  echo "survey $("$PROGRAM" survey --blocks 60 | cksum)"
+}
+
+answers > answers.txt
+diff "$here/same_answers.txt" answers.txt
