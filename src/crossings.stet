@@ -3,84 +3,258 @@
 // The filter is the mean of the last 10 samples, which is half a bit and evens out hiss, less the
 // mean of the last 320, which takes away any steady offset. It's worked out exactly, in integers,
 // and no step favors one sign. So an inverted tape has its crossings at the very same times.
+//
+// Times 320, each output is the one before it plus a step, which depends on just three samples:
+//
+//   step[n] = 31 * sound[n] - 32 * sound[n - 10] + sound[n - 320]
+//
+// crossings.tests has the plain version.
 import masks
 
-// Times are in ticks since the start of the tape.
+// Times are in ticks.
 pub const ticks_per_sample = 4096
 
 const short_window = 10
 const long_window = 320
-pub const batch_size = 2048
+pub const batch_size = 2048  // in samples
+
+// A group has as many samples as a mask has bits.
+const group_size = 64
+const groups_per_batch = batch_size / group_size
+
+// Crossings are copied out this many at a time, without asking how many there are. That's all that
+// a group of a good tape has.
+const slots = 7
+
+// Rows of 16 times are written whole, so a batch needs this much room for its own.
+pub const room_for_times = batch_size + 16
+
+// This is where a batch's outputs begin in `filtered`, which keeps its rows aligned.
+const first_output = 16
+
+type Row = [i32; 16]
+type Count = Int where 0 <= it <= batch_size
 
 pub type Detector {
-  // Running totals of the samples: those of the long window before this batch, and then its own.
-  // They wrap, which leaves the differences between them right.
-  totals: [i32; long_window + batch_size] = [0; long_window + batch_size],
-  // The filter's last output before this batch, and then one for each of its samples.
-  filtered: [i32; 1 + batch_size] = [0; 1 + batch_size],
+  // The long window before this batch, and then the batch.
+  sound: [i16; long_window + batch_size] = [0; long_window + batch_size],
+  // The batch's outputs, behind the last one before it. They're i32s, but are kept as bytes so that
+  // two can be copied at once.
+  filtered: [u8; 4 * (first_output + room_for_times)] = [0; 4 * (first_output + room_for_times)],
+  // For each crossing, the outputs on both sides of it, and the place in the batch of the second.
+  sides: [u8; 8 * room_for_times] = [0; 8 * room_for_times],
+  places: [i32; room_for_times] = [0; room_for_times],
   // Whether the last output that wasn't zero was positive.
   is_above: Bool? = none,
-  samples_seen: Size = 0,
 }
 
 pub fn Detector.new() -> Detector { Detector {} }
 
-// Passes `crossed` the time of each crossing. How the tape is cut into calls makes no difference.
-pub fn Detector.feed<E>(edit self, samples: [i16], crossed: fn(Int) fails E) {
-  for batch in samples.chunks(batch_size) {
-    @filter(batch)
-    @find_crossings(batch.size, crossed)
-    @totals.copy_items(batch.size, 0, long_window)
-    @filtered[0] = @filtered[batch.size]
-    @samples_seen += batch.size
-  }
-}
+// Takes the tape's next samples, as a WAV file has them, and returns how many crossings they have.
+// Their times go in `times`, counting from `start` at the first sample. How the tape is cut into
+// calls makes no difference.
+pub fn Detector.feed(edit self, batch: [u8], start: i32, edit times: [i32]) -> Count {
+  require batch.size % 2 == 0, batch.size <= 2 * batch_size, times.size >= room_for_times
+  require 0 <= start <= Int(i32.max_value()) - batch_size * ticks_per_sample
 
-simd fn Detector.filter(edit self, batch: [i16]) {
-  require batch.size <= batch_size
-
-  var total = @totals[long_window - 1]
-  for i, sample in batch {
-    // The lowest sample has no opposite, so it counts as the one that has.
-    total = total +% i32(max(sample, -32_767))
-    @totals[long_window + i] = total
-  }
-
-  // Both sums fit in 25 bits, so only the totals really wrap.
-  for i in 0..batch.size {
-    short_sum = @totals[long_window + i] -% @totals[long_window - short_window + i]
-    long_sum = @totals[long_window + i] -% @totals[i]
-    @filtered[1 + i] = short_sum *% (long_window / short_window) -% long_sum
-  }
-}
-
-// Takes the signs of 64 outputs at once, and then jumps from one change of sign to the next.
-simd fn Detector.find_crossings<E>(edit self, count: Size, crossed: fn(Int) fails E) {
-  require count <= batch_size
-
-  for group in 0..count.ceil_div(64) {
-    start = 64 * group
-    in_batch = ~u64(0) >> max(start + 64 - count, 0)
-    above = masks.bitmask_x64(k => @filtered[1 + start + k] > 0) & in_batch
-    below = masks.bitmask_x64(k => @filtered[1 + start + k] < 0) & in_batch
-    if above | below == 0 { continue }
-
+  size = batch.size / 2
+  @load(batch)
+  if @is_above is none {
     // The tape's first sound is a crossing, whichever way it goes.
-    var is_above = @is_above else (below.trailing_zeros() < above.trailing_zeros())
-    var other_side = if is_above { below } else { above }
-    var this_side = if is_above { above } else { below }
-    while other_side != 0 {
-      k = other_side.trailing_zeros()
-      before = Int(@filtered[start + k]).abs()
-      after = Int(@filtered[start + k + 1]).abs()
-      whole_samples = @samples_seen + start + k
-      crossed(whole_samples * ticks_per_sample + before * ticks_per_sample / (before + after))
+    first = @sound[long_window..][..size].first_where(sample => sample != 0) else return 0
+    @is_above = first < 0
+  }
 
-      from_here = ~u64(0) <<% k
-      (other_side, this_side) = (this_side & from_here, other_side & from_here)
-      is_above = not is_above
+  count = @find_crossings(size)
+  @time_crossings(count, start, edit times)
+  @sound.copy_items(size, 0, long_window)
+  @filtered.copy_items(4 * (first_output - 1 + size), 4 * (first_output - 1), 4)
+  count
+}
+
+simd fn Detector.load(edit self, batch: [u8]) {
+  require batch.size <= 2 * batch_size
+
+  // The lowest sample has no opposite, so it counts as the one that has.
+  var done = 0
+  while 2 * done + 64 <= batch.size {
+    var row = [i16(0); 32]
+    for k in 0..32 {
+      row[k] = max(i16.wrap(batch.load_le16(2 * done + 2 * k)), -32_767)
     }
 
-    @is_above = is_above
+    for k in 0..32 { @sound[long_window + done + k] = row[k] }
+    done += 32
   }
+
+  for i in done..batch.size / 2 {
+    @sound[long_window + i] = max(i16.wrap(batch.load_le16(2 * i)), -32_767)
+  }
+}
+
+// Filters each group with vectors, and meanwhile copies out the crossings of an earlier one, which
+// keeps the rest of the processor busy.
+simd fn Detector.find_crossings(edit self, size: Count) -> Count {
+  lag = 2
+  groups = size.ceil_div(group_size)
+  var filter = Filter { odd: [i32.wrap(@filtered.load_le32(4 * (first_output - 1))); 16] }
+  var above = [u64(0); groups_per_batch], below = [u64(0); groups_per_batch]
+  var side = u64(@is_above == true), count = 0
+  for next in 0..groups + lag {
+    if next < groups {
+      start = group_size * next
+      signs = filter.run_group(@sound[start..], edit @filtered[4 * (first_output + start)..])
+      in_batch = ~u64(0) >> max(start + group_size - size, 0)
+      above[next] = masks.bitmask_x64(k => signs[k] > 0) & in_batch
+      below[next] = masks.bitmask_x64(k => signs[k] < 0) & in_batch
+    }
+
+    if next >= lag {
+      group = next - lag
+      high = stays_above(above[group], below[group], side)
+      flips = high ^ ((high <<% 1) | side)
+      side = high >> 63
+      @copy_out(flips, group_size * group, count)
+      count += flips.count_ones()
+    }
+  }
+
+  @is_above = side == 1
+  count
+}
+
+// Returns `above`, along with each zero whose last output that wasn't zero was positive. `before`
+// is 1 if that's so of the group's start. Adding 1 at the start of a run of zeros clears the whole
+// run.
+inline fn stays_above(above: u64, below: u64, before: u64) -> u64 {
+  zeros = ~(above | below)
+  above | (zeros & ~(zeros +% ((above <<% 1) | before)))
+}
+
+inline fn Detector.copy_out(edit self, flips: u64, start: Int, count: Int) {
+  outputs = @filtered[4 * (first_output - 1 + start)..][..4 * (group_size + 2)]
+  var left = flips, at = count
+  loop {
+    edit sides = @sides[8 * at..][..8 * slots]
+    edit places = @places[at..][..slots]
+    for slot in 0..slots {
+      k = masks.first_set_bit(left)
+      sides.store_le64(8 * slot, outputs.load_le64(4 * k))
+      places[slot] = i32(start + k)
+      left = masks.clear_first_set_bit(left)
+    }
+
+    if left == 0 { break }
+    at += slots
+  }
+}
+
+// A crossing is where the straight line between its two outputs is zero, rounded down to a tick.
+simd fn Detector.time_crossings(self, count: Count, start: i32, edit times: [i32]) {
+  require times.size >= room_for_times
+  require 0 <= start <= Int(i32.max_value()) - batch_size * ticks_per_sample
+
+  for row in 0..count.ceil_div(16) {
+    var sides = [i32(0); 32], before = [F32(0); 16], after = [F32(0); 16], found = [i32(0); 16]
+    for k in 0..32 { sides[k] = i32.wrap(@sides.load_le32(128 * row + 4 * k)) }
+    for k in 0..16 { before[k] = F32(sides[2 * k]) }
+    for k in 0..16 { after[k] = F32(sides[2 * k + 1]) }
+
+    // A step is under 2^21, so these floats are exact. The quotient may be rounded up to a whole
+    // number, which the remainder shows. Only the spare slots after `count` can clamp or wrap.
+    for k in 0..16 {
+      part = before[k].abs() * F32(ticks_per_sample)
+      step = (before[k] - after[k]).abs()
+      ticks = i32((part / step).to_int_clamped(0, ticks_per_sample))
+      is_over = F32(ticks).mul_add(-step, part) < 0.0
+      found[k] = start +% @places[16 * row + k] *% ticks_per_sample +% ticks -% i32(is_over)
+    }
+
+    for k in 0..16 { times[16 * row + k] = found[k] }
+  }
+}
+
+// Adds up the steps, with a pair of samples in each lane. Outputs fit in 26 bits, so nothing wraps.
+type Filter {
+  odd: Row,  // The last row's outputs at its odd samples.
+  // The last row's sums of 1, 2, 4 and 8 pairs of steps. They're zero at the start of a batch,
+  // where `odd` is all the last output.
+  sums: [Row; 4] = [[0; 16]; 4],
+}
+
+// `sound` starts a long window before the group. Returns a number with the sign of each output.
+inline fn Filter.run_group(edit self, sound: [i16], edit outputs: [u8]) -> [i8; group_size] {
+  require sound.size >= long_window + group_size, outputs.size >= 4 * group_size
+
+  var rows = [[i32(0); 16]; 4], signs = [i8(0); group_size]
+  for half in 0..2 {
+    even = @run_row(sound[32 * half..])
+    for quarter in 0..2 {
+      for k in 0..16 {
+        pair = 8 * quarter + k / 2
+        rows[2 * half + quarter][k] = if k % 2 == 0 { even[pair] } else { @odd[pair] }
+      }
+    }
+  }
+
+  for row in 0..4 {
+    for k in 0..16 { outputs.store_le32(64 * row + 4 * k, u32.wrap(rows[row][k])) }
+  }
+
+  for k in 0..group_size { signs[k] = i8(rows[k / 16][k % 16].clamp(-128, 127)) }
+  signs
+}
+
+// Moves `odd` on by 32 samples, and returns the outputs at the even ones.
+inline fn Filter.run_row(edit self, sound: [i16]) -> Row {
+  var sum = plus_steps([0; 16], sound, both_steps)
+  for level in 0..4 {
+    earlier = replace(edit @sums[level], sum)
+    sum = plus_lanes_before(sum, earlier, 1 << level)
+  }
+
+  for k in 0..16 { @odd[k] = @odd[k] +% sum[k] }
+  plus_steps(@odd, sound, less_odd_step)
+}
+
+inline fn plus_lanes_before(row: Row, earlier: Row, by: Int) -> Row {
+  var sum = [i32(0); 16]
+  for k in 0..16 {
+    sum[k] = row[k] +% if k >= by { row[k - by] } else { earlier[16 + k - by] }
+  }
+
+  sum
+}
+
+// Where a step's three samples are, counting from the oldest, and their weights in each lane.
+const taps = [0, long_window - short_window, long_window]
+type Weights = [[i16; 32]; 3]
+const both_steps = weights(1, 1)
+const less_odd_step = weights(0, -1)
+
+fn weights(even: i16, odd: i16) -> Weights {
+  ratio = i16(long_window / short_window)
+  var rows = [[i16(0); 32]; 3]
+  for tap, weight in [1, -ratio, ratio - 1] {
+    for k in 0..32 {
+      rows[tap][k] = weight * if k % 2 == 0 { even } else { odd }
+    }
+  }
+
+  rows
+}
+
+inline fn plus_steps(row: Row, sound: [i16], by: Weights) -> Row {
+  var sum = copy row
+  for tap in 0..3 {
+    var samples = [i16(0); 32]
+    for k in 0..32 { samples[k] = sound[taps[tap] + k] }
+    for k in 0..16 {
+      even = i32(samples[2 * k]) * i32(by[tap][2 * k])
+      odd = i32(samples[2 * k + 1]) * i32(by[tap][2 * k + 1])
+      sum[k] = sum[k] +% (even +% odd)
+    }
+  }
+
+  sum
 }

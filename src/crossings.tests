@@ -1,8 +1,17 @@
 import random
+import ./helpers { sound_of }
 
 fn crossings_in(samples: [i16], piece_size: Size = 10_000) -> List<Int> {
   var detector = Detector(), times = List<Int>()
-  for piece in samples.chunks(piece_size) { detector.feed(piece, time => times.push(time)) }
+  var found = [i32(0); room_for_times], start = 0
+  for piece in samples.chunks(piece_size) {
+    for batch in piece.chunks(batch_size) {
+      count = detector.feed(sound_of(batch), 77, edit found)
+      for time in found[..count] { times.push(start + Int(time) - 77) }
+      start += batch.size * ticks_per_sample
+    }
+  }
+
   times
 }
 
@@ -54,7 +63,19 @@ test "matches the plain version on any samples" (samples: List<i16>) {
   expect crossings_in(samples) == plain_crossings(samples)
 }
 
-test "the totals can wrap" {
+test "matches the plain version when nearly every sample is a crossing" {
+  samples = List.filled_by(5000, i => i16((i % 320 - 160).abs() * (i % 2 * 400 - 200)))
+  expect crossings_in(samples).size > 4500
+  expect crossings_in(samples) == plain_crossings(samples)
+}
+
+test "matches the plain version on loud noise, where a quotient can round up" {
+  var rng = random.new(each(0..4))
+  samples = List.filled_by(40_000, _ => i16.wrap(rng.next()))
+  expect crossings_in(samples) == plain_crossings(samples)
+}
+
+test "a long, loud offset doesn't build up" {
   loud = List.filled_by(80_000, i => i16(if i / 20 % 2 == 0 { 32_767 } else { 30_000 }))
   times = crossings_in(loud)
   for i in times.size - 3900..times.size { expect times[i] - times[i - 1] == 20 * ticks_per_sample }

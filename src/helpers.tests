@@ -14,6 +14,13 @@ pub fn some_blocks(count: Size, seed: Int = 1) -> List<Block> {
   block.numbered(some_patterns(count, seed))
 }
 
+// The samples as a WAV file has them.
+pub fn sound_of(samples: [i16]) -> List<u8> {
+  var sound = List<u8>()
+  sound.put_le16s(samples, sample => u16.wrap(sample))
+  sound
+}
+
 pub fn tape_of(blocks: [Block]) -> List<i16> {
   var tape = List<i16>()
   recorder.record(blocks, samples => tape.extend(samples))
@@ -22,7 +29,7 @@ pub fn tape_of(blocks: [Block]) -> List<i16> {
 
 pub fn blocks_on(tape: [i16], piece_size: Size = 10_000) -> List<Block> {
   var reader = Reader(), blocks = List<Block>()
-  for piece in tape.chunks(piece_size) { reader.feed(piece, good => blocks.push(good)) }
+  for piece in tape.chunks(piece_size) { reader.feed(sound_of(piece), good => blocks.push(good)) }
   blocks
 }
 

@@ -104,8 +104,8 @@ fn age(input: Path?, out: Path?, faults: Wear, seed: Int) {
   io.save_or_print(out, add => {
     var ager = Ager(faults, seed), bytes = List<u8>()
     add(wav.header(tape.sample_count.map(count => ager.worn_size(count))))
-    is_whole = tape.play(samples => {
-      wav.encode_samples(ager.feed(samples), edit bytes)
+    is_whole = tape.play(sound => {
+      wav.encode_samples(ager.feed(sound.load_le16s(n => i16.wrap(n))), edit bytes)
       add(bytes)
     })
 
@@ -124,7 +124,7 @@ fn report_lost(gap: Gap?) {
 
 fn write_patterns(edit tape: wav.Source, edit tally: Tally, add: fn([u8]) fails io.Error) {
   var reader = Reader()
-  is_whole = tape.play(samples => reader.feed(samples, good => {
+  is_whole = tape.play(sound => reader.feed(sound, good => {
     :next(lost_before) = tally.admit(good) else return
     report_lost(lost_before)
     if tally.recovered > 1 { add("\n") }

@@ -4,26 +4,33 @@ import ./clock { BitClock }
 import ./crossings { Detector }
 import ./framing { Deframer }
 
-pub type Reader { detector: Detector, clock: BitClock, deframer: Deframer }
+pub type Reader {
+  detector: Detector,
+  clock: BitClock,
+  deframer: Deframer,
+  times: [i32; crossings.room_for_times] = [0; crossings.room_for_times],
+  batch_start: Int = 0,  // in ticks
+}
 
 pub fn Reader.new() -> Reader {
   Reader { detector: Detector(), clock: BitClock(), deframer: Deframer() }
 }
 
 // Takes the tape's next samples, and passes `found` each good block that they complete.
-pub fn Reader.feed<E>(edit self, samples: [i16], found: fn(Block) fails E) {
-  for batch in samples.chunks(crossings.batch_size) {
+pub fn Reader.feed<E>(edit self, sound: [u8], found: fn(Block) fails E) {
+  for batch in sound.chunks(2 * crossings.batch_size) {
     if @read_batch(batch) is some(good) { found(good) }
   }
 }
 
-fn Reader.read_batch(edit self, batch: [i16]) -> Block? {
+fn Reader.read_batch(edit self, batch: [u8]) -> Block? {
   // The reader's fixed arrays are all the memory that decoding needs.
   claim never allocates
 
   var found: Block? = none
-  @detector.feed(batch, time => {
-    @clock.cross(time, bit => {
+  count = @detector.feed(batch, 0, edit @times)
+  for time in @times[..count] {
+    @clock.cross(@batch_start + time, bit => {
       if @deframer.push(bit) and block.decode(@deframer.frame) is some(good) {
         if found is not none {
           panic("a batch is shorter than a block, even at the top speed")
@@ -32,7 +39,8 @@ fn Reader.read_batch(edit self, batch: [i16]) -> Block? {
         found = good
       }
     })
-  })
+  }
 
+  @batch_start += batch.size / 2 * crossings.ticks_per_sample
   found
 }

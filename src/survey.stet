@@ -5,6 +5,7 @@ import ./block { Block }
 import ./pattern
 import ./reader { Reader }
 import ./recorder
+import ./wav
 import ./wear { Ager, Wear }
 
 // Each fault is tried at 1 to `levels` times its step.
@@ -35,8 +36,14 @@ data Outcome { recovered: Int = 0, wrong: Int = 0 }
 // Records, ages and reads the tape in one stream, so that it's never held in memory.
 fn trial(saved: [Block], faults: Wear, seed: Int) -> Outcome {
   var ager = Ager(faults, seed), reader = Reader(), outcome = Outcome {}
-  recorder.record(saved, fresh => reader.feed(ager.feed(fresh), good => outcome.count(good, saved)))
-  reader.feed(ager.finish(), good => outcome.count(good, saved))
+  var sound = List<u8>()
+  recorder.record(saved, fresh => {
+    wav.encode_samples(ager.feed(fresh), edit sound)
+    reader.feed(sound, good => outcome.count(good, saved))
+  })
+
+  wav.encode_samples(ager.finish(), edit sound)
+  reader.feed(sound, good => outcome.count(good, saved))
   outcome
 }
 

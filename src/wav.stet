@@ -38,8 +38,6 @@ pub table Problem | message: Str {
   other_format    | "a tape has to be mono 16-bit PCM, at 44,100 samples a second"
 }
 
-const piece_bytes = 64 * 1024
-
 // A WAV file whose header has been read.
 pub type Source { input: io.Reader, pub readonly sample_count: Size? }
 
@@ -93,24 +91,18 @@ fn discard(edit input: io.Reader, size: Size) {
   }
 }
 
-// Passes `play` all the samples, a piece at a time. Returns false if there were fewer than the
-// header promised.
-pub fn Source.play<E>(edit self, play: fn([i16]) fails E) -> Bool {
-  var samples = List.filled(piece_bytes / 2, i16(0)), left = @sample_count
+// Passes `play` all the samples, as bytes, a piece at a time. Returns false if there were fewer
+// than the header promised.
+pub fn Source.play<E>(edit self, play: fn([u8]) fails E) -> Bool {
+  var left = @sample_count
   while left != 0 {
-    count = min(min(@input.fill(2) / 2, samples.size), left else samples.size)
+    available = @input.fill(2) / 2
+    count = min(available, left else available)
     if count == 0 { return left is none }
-    decode_samples(@input.buffered()[..2 * count], edit samples[..count])
+    play(@input.buffered()[..2 * count])
     @input.skip(2 * count)
     left = left.map(n => n - count)
-    play(samples[..count])
   }
 
   true
-}
-
-simd fn decode_samples(bytes: [u8], edit samples: [i16]) {
-  require bytes.size == 2 * samples.size
-
-  for i in 0..samples.size { samples[i] = i16.wrap(bytes.load_le16(2 * i)) }
 }
