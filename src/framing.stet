@@ -32,29 +32,100 @@ pub proof fn no_lead_in_inside(frame: Frame, start: Size) {
   prove bit_at(frame, lead_in_bits + (start - lead_in_bits + 8) / 9 * 9)
 }
 
-// Finds frames in a stream of bits.
+// Some bits from the tape, with the first lowest.
+pub data Bits { value: u32, count: Int where 0 <= it <= 32 }
+
+// A deframer holds this many bits.
+pub const capacity = 96 * 1024
+const word_count = capacity / 64 + 2
+
+type Place = Int where 0 <= it <= capacity
+
+// Collects bits, and then finds the frames in them. A frame is wherever enough zeros are followed
+// by a body with all of its ones. framing.tests has the plain version, which takes a bit at a time.
 pub type Deframer {
-  pub readonly frame: Frame = [0; block.size],
-  zeros: Int where 0 <= it <= enough_zeros = 0,
-  at: Int where 0 <= it <= body_bits = body_bits,  // Between frames, this is body_bits.
+  words: [u64; word_count] = [0; word_count],
+  last_word: u64 = 0,  // A copy of the word that's being filled.
+  pub readonly size: Place = 0,
+  searched: Place = 0,  // No frame that's still to be found has zeros that count before this.
 }
 
 pub fn Deframer.new() -> Deframer { Deframer {} }
 
-// Returns true if this bit completes `frame`, whose checksum is still to be tested.
-pub fn Deframer.push(edit self, bit: Bool) -> Bool {
-  if bit and @zeros == enough_zeros { @at = 0 }
-  @zeros = if bit { 0 } else { min(@zeros + 1, enough_zeros) }
-  if @at == body_bits { return false }
+pub inline fn Deframer.push(edit self, bits: Bits) {
+  require @size + bits.count <= capacity
 
-  if @at % 9 != 0 {
-    edit byte = @frame[@at / 9]
-    byte = (byte >> 1) | if bit { 0x80 } else { 0 }
-  } else if not bit {
-    @at = body_bits
-    return false
+  used = @size % 64
+  word = @last_word | (u64(bits.value) <<% used)
+  @words[@size / 64] = word
+  @last_word = if used + bits.count >= 64 { u64(bits.value) >> (64 - used) } else { word }
+  @size += bits.count
+}
+
+// Returns the next whole frame, whose checksum is still to be tested. If there's none, it makes
+// room by dropping the bits that can't be part of one.
+pub simd fn Deframer.next(edit self) -> Frame? {
+  @words[@size / 64] = @last_word
+  @words[@size / 64 + 1] = 0
+  while @next_start() is some(start) {
+    if start + body_bits > @size {
+      @keep_from(start - enough_zeros)
+      return none
+    }
+
+    @searched = start
+    if @frame_at(start) is some(frame) {
+      @searched = start + body_bits - 9  // The last byte's zeros count toward a lead-in.
+      return frame
+    }
   }
 
-  @at += 1
-  @at == body_bits
+  @keep_from(max(@size - enough_zeros, 0))
+  none
+}
+
+// Returns the 64 bits from this place on.
+inline fn Deframer.window(self, at: Place) -> u64 {
+  (@words[at / 64] >> (at % 64)) | (@words[at / 64 + 1] <<% 1 <<% (63 - at % 64))
+}
+
+// Finds the next one that follows enough zeros.
+inline fn Deframer.next_start(self) -> Int? {
+  claim if result is some(start) { @searched + enough_zeros <= start }
+
+  for at in @searched..@size by 64 - enough_zeros {
+    bits = @window(at)
+    two = ~bits & (~bits >> 1)
+    four = two & (two >> 2)
+    starts = four & (four >> 4) & (four >> 8) & (bits >> enough_zeros)
+    if starts != 0 { return at + starts.trailing_zeros() + enough_zeros }
+  }
+
+  none
+}
+
+// Returns none if a byte's leading one is missing.
+inline fn Deframer.frame_at(self, start: Size) -> Frame? {
+  require start + body_bits <= capacity
+
+  var frame = [u8(0); block.size], ones = ~u64(0)
+  for quad in 0..block.size / 4 {
+    bits = @window(start + 36 * quad)
+    ones &= bits
+    bytes = (bits >> 1 & 0xff)
+      | (bits >> 2 & 0xff00)
+      | (bits >> 3 & 0xff_0000)
+      | (bits >> 4 & 0xff00_0000)
+    frame.store_le32(4 * quad, u32.wrap(bytes))
+  }
+
+  if ones & ones >> 9 & ones >> 18 & ones >> 27 & 1 == 1 { frame } else { none }
+}
+
+fn Deframer.keep_from(edit self, from: Place) {
+  require from <= @size
+
+  size = @size - from
+  for word in 0..=size / 64 { @words[word] = @window(from + 64 * word) }
+  (@size, @searched, @last_word) = (size, 0, @words[size / 64])
 }

@@ -1,11 +1,47 @@
+import random
+
 fn bits_of(frame: Frame) -> List<Bool> { List.filled_by(bits_per_block, at => bit_at(frame, at)) }
 
-fn frames_in(bits: [Bool]) -> List<Frame> {
-  var deframer = Deframer(), frames = List<Frame>()
+// The plain version takes a bit at a time.
+fn plain_frames(bits: [Bool]) -> List<Frame> {
+  var frames = List<Frame>(), frame = [u8(0); 64], zeros = 0
+  var at = 576  // Between frames, it stays at the end of one.
   for bit in bits {
-    if deframer.push(bit) { frames.push(deframer.frame) }
+    if bit and zeros >= 12 { at = 0 }
+    zeros = if bit { 0 } else { zeros + 1 }
+    if at == 576 { continue }
+
+    if at % 9 != 0 {
+      frame[at / 9] = (frame[at / 9] >> 1) | if bit { 0x80 } else { 0 }
+    } else if not bit {
+      at = 576
+      continue
+    }
+
+    at += 1
+    if at == 576 { frames.push(frame) }
   }
 
+  frames
+}
+
+// Pushes the bits in random runs, and looks for frames at random times. Checks them against the
+// plain version's.
+fn frames_in(bits: [Bool], seed: Int = 1) -> List<Frame> {
+  var deframer = Deframer(), frames = List<Frame>(), rng = random.new(seed), at = 0
+  while at < bits.size {
+    run = bits[at..].first_items(rng.between(0, 32))
+    var value = u32(0)
+    for i, bit in run { value |= u32(bit) << i }
+    deframer.push(Bits { value, count: run.size })
+    at += run.size
+    if at == bits.size or rng.below(20) == 0 {
+      while deframer.next() is some(frame) { frames.push(frame) }
+      expect deframer.size < 12 + 576
+    }
+  }
+
+  expect frames == plain_frames(bits)
   frames
 }
 
@@ -37,4 +73,19 @@ test "a frame with a missing start bit is dropped" {
   var bits = bits_of([0xff; 64])
   bits[lead_in_bits + 9 * 30] = false
   expect frames_in(bits).is_empty()
+}
+
+test "matches the plain version on short lead-ins, and on cut and damaged frames" (seed: u32) {
+  var rng = random.new(seed), bits = List<Bool>()
+  for _ in 0..20 {
+    var frame = [u8(0); 64]
+    for edit byte in frame { byte = [u8(0), 0xff, u8.wrap(rng.next())][rng.below(3)] }
+    var body = copy bits_of(frame)[lead_in_bits..][..576]
+    if rng.below(4) == 0 { body.truncate(rng.below(576)) }
+    if rng.below(4) == 0 and body.size > 0 { body[rng.below(body.size)] = false }
+    bits.grow_by([0, 3, 4, 11, 12, 13, 200][rng.below(7)], false)
+    bits.append(body)
+  }
+
+  _ = frames_in(bits, seed)
 }

@@ -2,7 +2,7 @@
 import ./block { Block }
 import ./clock { BitClock }
 import ./crossings { Detector }
-import ./framing { Deframer }
+import ./framing { Bits, Deframer }
 
 pub type Reader {
   detector: Detector,
@@ -19,28 +19,29 @@ pub fn Reader.new() -> Reader {
 // Takes the tape's next samples, and passes `found` each good block that they complete.
 pub fn Reader.feed<E>(edit self, sound: [u8], found: fn(Block) fails E) {
   for batch in sound.chunks(2 * crossings.batch_size) {
-    if @read_batch(batch) is some(good) { found(good) }
+    @read_batch(batch)
+    while @next_block() is some(good) { found(good) }
   }
 }
 
-fn Reader.read_batch(edit self, batch: [u8]) -> Block? {
+fn Reader.read_batch(edit self, batch: [u8]) {
   // The reader's fixed arrays are all the memory that decoding needs.
   claim never allocates
 
-  var found: Block? = none
   count = @detector.feed(batch, 0, edit @times)
   for time in @times[..count] {
-    @clock.cross(@batch_start + time, bit => {
-      if @deframer.push(bit) and block.decode(@deframer.frame) is some(good) {
-        if found is not none {
-          panic("a batch is shorter than a block, even at the top speed")
-        }
-
-        found = good
-      }
-    })
+    @clock.cross(@batch_start + time, bit => @deframer.push(Bits { value: u32(bit), count: 1 }))
   }
 
   @batch_start += batch.size / 2 * crossings.ticks_per_sample
-  found
+}
+
+fn Reader.next_block(edit self) -> Block? {
+  claim never allocates
+
+  while @deframer.next() is some(frame) {
+    if block.decode(frame) is some(good) { return good }
+  }
+
+  none
 }
