@@ -2,6 +2,8 @@
 //
 // A lead-in sets the clock going. From then on, each crossing is taken for whichever is nearer, a
 // bit's boundary or its middle, and how early or late it came corrects the clock's phase and speed.
+part lanes
+
 import ./crossings { ticks_per_sample }
 
 // This many evenly spaced crossings are a lead-in. Data never has so many zeros in a row.
@@ -23,6 +25,9 @@ const period_damping = 32
 // A boundary with no flip adds strain, and a good one takes 1 away. Too much loses the lock.
 const strain_of_a_miss = 4
 const max_strain = 16
+
+// A clock that has read this many zeros in a row is reading a lead-in.
+const settled_zeros = lock_intervals * 3 / 4
 
 // The latest run of evenly spaced crossings.
 type Tone { start: Int = 0, last: Int = 0, intervals: Int = 0 }
@@ -48,7 +53,7 @@ type Lock {
   // These count crossings as odd or even, so hiss that crosses and comes back cancels out.
   flipped_at_boundary: Bool = true,
   flipped_in_middle: Bool = false,
-  clean_zeros: Int = 0,  // How many bits in a row have been zeros with a good boundary.
+  clean_zeros: Int = 0,  // Zeros in a row with a good boundary, up to `settled_zeros`.
   strain: Int = 0,
 }
 
@@ -73,7 +78,8 @@ fn Lock.follow<E>(edit self, time: Int, emit: fn(Bool) fails E) -> Bool {
 
 fn Lock.next_bit(edit self) {
   @strain = if @flipped_at_boundary { max(@strain - 1, 0) } else { @strain + strain_of_a_miss }
-  @clean_zeros = if @flipped_at_boundary and not @flipped_in_middle { @clean_zeros + 1 } else { 0 }
+  is_clean_zero = @flipped_at_boundary and not @flipped_in_middle
+  @clean_zeros = if is_clean_zero { min(@clean_zeros + 1, settled_zeros) } else { 0 }
   @boundary += @period
   @flipped_at_boundary = false
   @flipped_in_middle = false
@@ -82,6 +88,13 @@ fn Lock.next_bit(edit self) {
 pub type BitClock { tone: Tone = Tone {}, lock: Lock? = none }
 
 pub fn BitClock.new() -> BitClock { BitClock {} }
+
+// From now on, times will be counted from this one.
+pub fn BitClock.count_from(edit self, time: Int) {
+  @tone.start -= time
+  @tone.last -= time
+  if edit @lock is some(lock) { lock.boundary -= time }
+}
 
 // Takes the time of the next crossing, and passes `emit` any bits that it completes.
 pub fn BitClock.cross<E>(edit self, time: Int, emit: fn(Bool) fails E) {
@@ -92,7 +105,7 @@ pub fn BitClock.cross<E>(edit self, time: Int, emit: fn(Bool) fails E) {
 
   // A clock that already reads this lead-in knows the speed better than one run of crossings does.
   // Any other is replaced, so damage to one block can't throw the clock off for the next.
-  if @lock is some(lock) and lock.clean_zeros >= lock_intervals * 3 / 4 { return }
+  if @lock is some(lock) and lock.clean_zeros >= settled_zeros { return }
   @lock = Lock { boundary: time, period }
   for _ in 0..lock_intervals { emit(false) }
 }

@@ -1,3 +1,5 @@
+import random
+
 // The crossings of these digits, where `period` gives each bit's length in samples.
 fn crossings_of(digits: Str, start: Int = 100_000, period: fn(Int) -> F64) -> List<Int> {
   var times = [start] + List<Int>(), time = start
@@ -64,4 +66,71 @@ test "locks on again whatever came before" (gaps: List<u16>, was_fast: Bool, is_
   })
 
   expect digits_from(times + next[1..]).ends_with(framed)
+}
+
+// Runs the crossings through the lanes, in these two rounds, and checks that they give the bits and
+// the clock of one crossing at a time. Returns how many runs the bits came in.
+fn check_lanes(times: [Int], cut: Size = 0) -> Int {
+  var plain = BitClock(), expected = List<Bool>()
+  for time in times { plain.cross(time, bit => expected.push(bit)) }
+
+  var lanes = Lanes(), clock = BitClock(), bits = List<Bool>(), runs = 0
+  for round in [times[..cut], times[cut..]] {
+    lanes.run(edit clock, round.map(time => i32(time)), run => {
+      expect u64(run.value) >> run.count == 0
+      for i in 0..run.count { bits.push((run.value >> i) & 1 == 1) }
+      runs += 1
+    })
+  }
+
+  expect bits == expected and clock == plain
+  runs
+}
+
+// Blocks at a wandering speed, with jitter. About one crossing in `trouble` brings a spike, a gap,
+// noise, a tone at the edge of what's a lead-in, or a silence.
+fn rough_crossings(seed: Int, count: Size, trouble: Int) -> List<Int> {
+  var rng = random.new(seed), gaps = List<Int>(), period = rng.between(16, 28) * 4096
+  while gaps.size < count {
+    for position in 0..200 {
+      period = (period + rng.between(-200, 200)).clamp(14 * 4096, 31 * 4096)
+      halves = if position >= 44 and rng.below(2) == 0 { 2 } else { 1 }
+      for _ in 0..halves { gaps.push(period / halves + rng.between(-2000, 2000)) }
+      if rng.below(trouble) > 0 { continue }
+      match rng.below(6) {
+        0 => gaps.grow_by(2, rng.below(3000))
+        1 => gaps.push(rng.below(8 * period))
+        2 => for _ in 0..rng.below(200) { gaps.push(rng.below(period)) }
+        3 => gaps.grow_by(rng.below(80), [15, 29][rng.below(2)] * 4096 + rng.between(-1, 1))
+        4 => gaps.grow_by(rng.below(300), rng.between(5, 40) * 4096)
+        else => gaps.push(rng.below(1 << 22))
+      }
+    }
+  }
+
+  var time = 0
+  gaps[..count].map(gap => {
+    time += gap
+    time
+  })
+}
+
+test "lanes match one crossing at a time, whatever the trouble" (seed: u32) {
+  var rng = random.new(seed)
+  count = [100, 703, 704, 3000, 9000, round_size + 900][rng.below(6)]
+  times = rough_crossings(seed, count, [10, 100, 1000, 100_000][rng.below(4)])
+  _ = check_lanes(times, cut: [0, rng.below(count)][rng.below(2)])
+}
+
+test "lanes match across a silence, or a tone, that's as slow as they can take or slower" {
+  var times = rough_crossings(1, 4000, 1000)
+  (at, count, gap) = (each(0, 1, 1500), each(1, 17), each(max_gap - 1, max_gap, 100_000_000))
+  for i in at..times.size { times[i] += gap * min(i - at + 1, count) }
+  _ = check_lanes(times)
+  _ = check_lanes(times, cut: at + count)
+}
+
+test "on a good tape, nearly all bits come a leg at a time" {
+  runs = check_lanes(rough_crossings(each(1, 2, 3), round_size, 1_000_000))
+  expect runs < 3 * round_size / leg_size
 }

@@ -30,6 +30,7 @@ pub fn tape_of(blocks: [Block]) -> List<i16> {
 pub fn blocks_on(tape: [i16], piece_size: Size = 10_000) -> List<Block> {
   var reader = Reader(), blocks = List<Block>()
   for piece in tape.chunks(piece_size) { reader.feed(sound_of(piece), good => blocks.push(good)) }
+  reader.flush(good => blocks.push(good))
   blocks
 }
 

@@ -2,7 +2,7 @@
 import cli
 import io
 import system
-import ./block
+import ./block { Block }
 import ./notation
 import ./reader { Reader }
 import ./recorder
@@ -122,14 +122,17 @@ fn report_lost(gap: Gap?) {
   io.print_error(if first == last { "lost block {first}" } else { "lost blocks {first} to {last}" })
 }
 
+fn give_back(good: Block, edit tally: Tally, add: fn([u8]) fails io.Error) {
+  :next(lost_before) = tally.admit(good) else return
+  report_lost(lost_before)
+  if tally.recovered > 1 { add("\n") }
+  add(notation.format(good.pattern))
+}
+
 fn write_patterns(edit tape: wav.Source, edit tally: Tally, add: fn([u8]) fails io.Error) {
   var reader = Reader()
-  is_whole = tape.play(sound => reader.feed(sound, good => {
-    :next(lost_before) = tally.admit(good) else return
-    report_lost(lost_before)
-    if tally.recovered > 1 { add("\n") }
-    add(notation.format(good.pattern))
-  }))
+  is_whole = tape.play(sound => reader.feed(sound, good => give_back(good, edit tally, add)))
+  reader.flush(good => give_back(good, edit tally, add))
 
   if not is_whole { io.print_error(cut_short) }
 

@@ -1,39 +1,59 @@
 // Reads a tape: samples to crossings, crossings to bits, bits to frames, and frames to blocks.
+//
+// The clock is quickest on many crossings at once, so they're collected in rounds of a few seconds.
+// Each gives the deframer at most 2 bits for a crossing and 1 for 10 samples, which it has room
+// for.
 import ./block { Block }
-import ./clock { BitClock }
-import ./crossings { Detector }
-import ./framing { Bits, Deframer }
+import ./clock { BitClock, Lanes }
+import ./crossings { Detector, batch_size, ticks_per_sample }
+import ./framing { Deframer }
+
+const max_crossings = clock.round_size + crossings.room_for_times
 
 pub type Reader {
+  // The round's crossings, which count from its start, as the clock does.
+  times: [i32; max_crossings] = [0; max_crossings],
   detector: Detector,
-  clock: BitClock,
+  lanes: Lanes,
   deframer: Deframer,
-  times: [i32; crossings.room_for_times] = [0; crossings.room_for_times],
-  batch_start: Int = 0,  // in ticks
+  clock: BitClock,
+  count: Size = 0,
+  elapsed: i32 = 0,
 }
 
 pub fn Reader.new() -> Reader {
-  Reader { detector: Detector(), clock: BitClock(), deframer: Deframer() }
+  Reader { detector: Detector(), lanes: Lanes(), deframer: Deframer(), clock: BitClock() }
 }
 
-// Takes the tape's next samples, and passes `found` each good block that they complete.
+// Takes the tape's next samples, and passes `found` good blocks. The latest wait for a `flush`.
 pub fn Reader.feed<E>(edit self, sound: [u8], found: fn(Block) fails E) {
-  for batch in sound.chunks(2 * crossings.batch_size) {
-    @read_batch(batch)
-    while @next_block() is some(good) { found(good) }
+  for batch in sound.chunks(2 * batch_size) {
+    @add_batch(batch)
+    is_long = Int(@elapsed) + batch_size * ticks_per_sample >= clock.max_time
+    if @count >= clock.round_size or is_long { @flush(found) }
   }
 }
 
-fn Reader.read_batch(edit self, batch: [u8]) {
-  // The reader's fixed arrays are all the memory that decoding needs.
+// Passes `found` the rest of the good blocks in the samples so far.
+pub fn Reader.flush<E>(edit self, found: fn(Block) fails E) {
+  @end_round()
+  while @next_block() is some(good) { found(good) }
+}
+
+// The reader's fixed arrays are all the memory that these three need.
+fn Reader.add_batch(edit self, batch: [u8]) {
   claim never allocates
 
-  count = @detector.feed(batch, 0, edit @times)
-  for time in @times[..count] {
-    @clock.cross(@batch_start + time, bit => @deframer.push(Bits { value: u32(bit), count: 1 }))
-  }
+  @count += @detector.feed(batch, @elapsed, edit @times[@count..])
+  @elapsed += i32(batch.size / 2 * ticks_per_sample)
+}
 
-  @batch_start += batch.size / 2 * crossings.ticks_per_sample
+fn Reader.end_round(edit self) {
+  claim never allocates
+
+  @lanes.run(edit @clock, @times[..@count], bits => @deframer.push(bits))
+  @clock.count_from(@elapsed)
+  (@count, @elapsed) = (0, 0)
 }
 
 fn Reader.next_block(edit self) -> Block? {

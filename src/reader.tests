@@ -123,3 +123,16 @@ test "reading resumes after damage on a tape that's worn as well" (damage: Damag
   found = blocks_on(worn(spoiled, wear.after_years(20.0), seed))
   expect found.first() == saved[0] and found.last() == saved[2]
 }
+
+test "a tape of several rounds reads back, across a silence that's longer than one" {
+  saved = some_blocks(45)
+  tape = worn(tape_of(saved), Wear { hiss: 10.0 })
+  expect blocks_on(tape[..start_of(23)] + List.filled(600_000, i16(0)) + tape[start_of(23)..])
+    == saved
+}
+
+test "the most crossings that a round can have leave room for their bits" {
+  busy = List.filled_by(60_000, i => i16((i % 320 - 160).abs() * (i % 2 * 400 - 200)))
+  saved = some_blocks(2)
+  expect blocks_on(busy + tape_of(saved)) == saved
+}

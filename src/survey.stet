@@ -44,6 +44,7 @@ fn trial(saved: [Block], faults: Wear, seed: Int) -> Outcome {
 
   wav.encode_samples(ager.finish(), edit sound)
   reader.feed(sound, good => outcome.count(good, saved))
+  reader.flush(good => outcome.count(good, saved))
   outcome
 }
 
