@@ -126,7 +126,9 @@ fn give_back(good: Block, edit tally: Tally, add: fn([u8]) fails io.Error) {
   :next(lost_before) = tally.admit(good) else return
   report_lost(lost_before)
   if tally.recovered > 1 { add("\n") }
-  add(notation.format(good.pattern))
+  var page: notation.Page = [0; 256]
+  size = notation.write(good.pattern, edit page)
+  add(page[..size])
 }
 
 fn write_patterns(edit tape: wav.Source, edit tally: Tally, add: fn([u8]) fails io.Error) {

@@ -100,20 +100,53 @@ fn Draft.finish(self) -> Pattern {
   Pattern { name: @name, tempo, swing: @swing else straight, length, tracks }
 }
 
-// Returns the pattern in the standard layout, which leaves out the silent voices.
-pub fn format(shown: Pattern) -> Text {
-  var text = "pattern {shown.name.trim_end().utf8_lossy()}\n"
-  text.add("tempo {shown.tempo}\nswing {shown.swing}\n")
+// This has room for the longest pattern.
+pub type Page = [u8; 256]
+
+const label_size = 6
+
+// Each voice's name, padded to 8 bytes.
+const labels: List<u64> = Voice.all.map(voice => voice.name.pad_end(8).bytes.load_le64(0))
+
+// The symbols of the four steps in each byte of a track.
+const four_symbols: List<u32> = List.filled_by(256, byte => {
+  List.filled_by(4, step => pattern.hit_at(u32(byte), step).symbol).load_le32(0)
+})
+
+// Writes the pattern in the standard layout, which leaves out the silent voices, and returns its
+// size. Names and steps are written at their full width, and what follows overwrites the excess.
+pub fn write(shown: Pattern, edit page: Page) -> Size {
+  page[..8].copy_from("pattern ")
+  page[8..24].copy_from(shown.name)
+  var at = 8 + shown.name.trim_end().size
+  at = write_setting("\ntempo ", shown.tempo, edit page, at)
+  at = write_setting("\nswing ", shown.swing, edit page, at)
 
   // A silent pattern still needs one voice, to show how long it is.
   is_silent = shown.tracks.all(track => track == 0)
-  for voice in Voice.all {
-    track = shown.tracks[Int(voice)]
-    if track == 0 and not (is_silent and voice is :kick) { continue }
-    text.add(voice.name.pad_end(6))
-    for step in 0..shown.length { text.push_char(Char(pattern.hit_at(track, step).symbol)) }
-    text.add("\n")
+  for voice, track in shown.tracks {
+    page[at] = '\n'
+    page.store_le64(at + 1, labels[voice])
+    for i, byte in track.le_bytes() {
+      page.store_le32(at + 1 + label_size + 4 * i, four_symbols[byte])
+    }
+
+    is_shown = (track != 0) | (is_silent & (voice == Int(Voice.kick)))
+    at += Int(is_shown) * (1 + label_size + shown.length)
   }
 
-  text
+  page[at] = '\n'
+  at + 1
+}
+
+// Returns where it ends.
+inline fn write_setting(label: Str, value: Int, edit page: Page, at: Size) -> Size {
+  require 10 <= value <= 999
+
+  page[at..][..label.size].copy_from(label)
+  end = at + label.size + 2 + Int(value >= 100)
+  page[at + label.size] = '0' + u8(value / 100)
+  page[end - 2] = '0' + u8(value / 10 % 10)
+  page[end - 1] = '0' + u8(value % 10)
+  end
 }

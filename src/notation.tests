@@ -5,6 +5,37 @@ fn mistake_in(text: Str) -> (Int, Problem)? {
   none
 }
 
+// The plain version of `write`.
+fn plain_format(shown: Pattern) -> Text {
+  var text = "pattern {shown.name.trim_end().utf8_lossy()}\n"
+  text.add("tempo {shown.tempo}\nswing {shown.swing}\n")
+
+  // A silent pattern still needs one voice, to show how long it is.
+  is_silent = shown.tracks.all(track => track == 0)
+  for voice in Voice.all {
+    track = shown.tracks[Int(voice)]
+    if track == 0 and not (is_silent and voice is :kick) { continue }
+    text.add(voice.name.pad_end(6))
+    for step in 0..shown.length { text.push_char(Char(pattern.hit_at(track, step).symbol)) }
+    text.add("\n")
+  }
+
+  text
+}
+
+fn format(shown: Pattern) -> Text {
+  var page = [u8('?'); 256]
+  size = write(shown, edit page)
+  expect page[..size] == plain_format(shown)
+  page[..size].utf8_lossy()
+}
+
+test "the longest pattern fits on a page" {
+  voices = Voice.all.map(voice => "{voice.name.pad_end(6)}oxX.oxX.oxX.oxX.\n").join("")
+  longest = "pattern 1234567890123456\ntempo {each(30, 99, 100, 300)}\nswing 75\n{voices}"
+  expect format(parse(longest)[0]) == longest
+}
+
 test "a pattern, worked by hand" {
   [waltz] =
     parse("pattern Slow waltz\ntempo 84\nswing 60\nkick  X..\ncrash .ox\n") else panic("one")
