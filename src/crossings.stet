@@ -48,7 +48,7 @@ pub type Detector {
   is_above: Bool? = none,
 }
 
-pub fn Detector.new() -> Detector { Detector {} }
+pub inline fn Detector.new() -> Detector { Detector {} }
 
 // Takes the tape's next samples, as a WAV file has them, and returns how many crossings they have.
 // Their times go in `times`, counting from `start` at the first sample. How the tape is cut into
@@ -70,6 +70,21 @@ pub fn Detector.feed(edit self, batch: [u8], start: i32, edit times: [i32]) -> C
   @sound.copy_items(size, 0, long_window)
   @filtered.copy_items(4 * (first_output - 1 + size), 4 * (first_output - 1), 4)
   count
+}
+
+// All that a detector keeps from one batch to the next.
+pub data Memory { sound: [i16; long_window], output: u32, is_above: Bool? }
+
+pub fn Detector.memory(self) -> Memory {
+  var sound = [i16(0); long_window]
+  sound.copy_from(@sound[..long_window])
+  Memory { sound, output: @filtered.load_le32(4 * (first_output - 1)), is_above: @is_above }
+}
+
+pub fn Detector.resume(edit self, memory: Memory) {
+  @sound[..long_window].copy_from(memory.sound)
+  @filtered.store_le32(4 * (first_output - 1), memory.output)
+  @is_above = memory.is_above
 }
 
 simd fn Detector.load(edit self, batch: [u8]) {

@@ -50,7 +50,7 @@ pub type Deframer {
   searched: Place = 0,  // No frame that's still to be found has zeros that count before this.
 }
 
-pub fn Deframer.new() -> Deframer { Deframer {} }
+pub inline fn Deframer.new() -> Deframer { Deframer {} }
 
 pub inline fn Deframer.push(edit self, bits: Bits) {
   require @size + bits.count <= capacity
@@ -82,6 +82,25 @@ pub simd fn Deframer.next(edit self) -> Frame? {
 
   @keep_from(max(@size - enough_zeros, 0))
   none
+}
+
+// The few bits that are left once `next` has returned none.
+pub data Leftover { words: [u64; leftover_words], size: Int where 0 <= it < 64 * leftover_words }
+
+const leftover_words = (enough_zeros + body_bits) / 64 + 1
+
+pub fn Deframer.leftover(self) -> Leftover {
+  require @size < enough_zeros + body_bits
+
+  var words = [u64(0); leftover_words]
+  for word in 0..@size / 64 { words[word] = @words[word] }
+  words[@size / 64] = @last_word
+  Leftover { words, size: @size }
+}
+
+pub fn Deframer.resume(edit self, leftover: Leftover) {
+  @words[..leftover_words].copy_from(leftover.words)
+  (@size, @searched, @last_word) = (leftover.size, 0, leftover.words[leftover.size / 64])
 }
 
 // Returns the 64 bits from this place on.

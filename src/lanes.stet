@@ -171,7 +171,7 @@ pub type Lanes {
   upset: [u16; max_legs] = [0; max_legs],
 }
 
-pub fn Lanes.new() -> Lanes { Lanes {} }
+pub inline fn Lanes.new() -> Lanes { Lanes {} }
 
 // Takes `clock` through these crossings, and passes `emit` the bits.
 pub simd fn Lanes.run(edit self, edit clock: BitClock, times: [i32], emit: fn(Bits)) {

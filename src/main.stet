@@ -1,11 +1,15 @@
 // The command line. Only this module opens files.
 import cli
+import cores
+import hint
 import io
 import system
 import ./block { Block }
 import ./notation
 import ./reader { Reader }
 import ./recorder
+import ./sections { Joiner }
+import ./spread
 import ./survey
 import ./tally { Gap, Tally }
 import ./wav
@@ -100,7 +104,7 @@ const cut_short = "the file ends before its header says that it should"
 
 fn age(input: Path?, out: Path?, faults: Wear, seed: Int) {
   refuse_to_overwrite(input, out)
-  var tape = wav.open(io.reader_or_stdin(input))
+  var tape = wav.open(input)
   io.save_or_print(out, add => {
     var ager = Ager(faults, seed), bytes = List<u8>()
     add(wav.header(tape.sample_count.map(count => ager.worn_size(count))))
@@ -122,34 +126,72 @@ fn report_lost(gap: Gap?) {
   io.print_error(if first == last { "lost block {first}" } else { "lost blocks {first} to {last}" })
 }
 
-fn give_back(good: Block, edit tally: Tally, add: fn([u8]) fails io.Error) {
+fn give_back<E>(good: Block, edit tally: Tally, add: fn([u8]) fails E) {
   :next(lost_before) = tally.admit(good) else return
   report_lost(lost_before)
   if tally.recovered > 1 { add("\n") }
-  var page: notation.Page = [0; 256]
+  var page = [u8(0); notation.page_size]
   size = notation.write(good.pattern, edit page)
   add(page[..size])
 }
 
-fn write_patterns(edit tape: wav.Source, edit tally: Tally, add: fn([u8]) fails io.Error) {
-  var reader = Reader()
-  is_whole = tape.play(sound => reader.feed(sound, good => give_back(good, edit tally, add)))
-  reader.flush(good => give_back(good, edit tally, add))
-
+fn end_reading(tally: Tally, is_whole: Bool) {
   if not is_whole { io.print_error(cut_short) }
 
   // Failing keeps an empty file from replacing an earlier reading.
   if tally.recovered == 0 { fail NothingReadable {} }
 }
 
+fn read_in_order(edit tape: wav.Source, out: Path?) -> Tally {
+  hint.no_inline()  // Its reader would add to the stack of every command.
+
+  var reader = Reader(), tally = Tally()
+  io.save_or_print(out, add => {
+    is_whole = tape.play(sound => reader.feed(sound, good => give_back(good, edit tally, add)))
+    reader.flush(good => give_back(good, edit tally, add))
+    end_reading(tally, is_whole)
+  })
+
+  tally
+}
+
+type Progress { joiner: Joiner, tally: Tally }
+
+fn read_on_cores(tape: wav.Stored, out: Path?) -> Tally {
+  cores.at_most(sections.max_cores)
+  var done = Progress { joiner: Joiner(), tally: Tally() }
+  spread.save_or_print(
+    out,
+    sections.cut(tape.sample_count, sections.best_size(tape.sample_count)),
+    edit done,
+    work: section => sections.read_ahead(section, (at, edit sound) => tape.load(at, edit sound)),
+    add: (edit progress, take reading) => {
+      blocks = progress.joiner.join(reading, (at, edit sound) => tape.load(at, edit sound))
+      var text = List<u8>()
+      text.reserve_exact(blocks.size * notation.page_size)
+      for good in blocks {
+        give_back(good, edit progress.tally, bytes => text.extend(bytes))
+      }
+
+      text
+    },
+    finish: progress => end_reading(progress.tally, tape.is_whole),
+  )
+
+  done.tally
+}
+
 // Returns the exit code, which is 0 only if every block came back.
 fn read(input: Path?, out: Path?) -> u8 {
   refuse_to_overwrite(input, out)
-  var tape = wav.open(io.reader_or_stdin(input)), tally = Tally()
-  io.save_or_print(
-    out,
-    add => write_patterns(edit tape, edit tally, add),
-  ) catch NothingReadable(_) {
+  var tape = wav.open(input)
+  tally = {
+    if tape.stored() is some(stored) and stored.sample_count > sections.min_size {
+      read_on_cores(stored, out)
+    } else {
+      read_in_order(edit tape, out)
+    }
+  } catch NothingReadable(_) {
     io.print_error("no block could be read: the tape is blank, or all of its blocks are lost")
     return 1
   }

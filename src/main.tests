@@ -249,3 +249,34 @@ test "survey charts every fault" with scenarios {
     expect run_command("survey --blocks 0").exit_code == 2
   })
 }
+
+// This is long enough to be read on several cores, when it's in a file.
+fn long_tape() -> List<u8> { recorded(List.filled(15, beats).join("\n")) }
+
+test "a file is read just as a pipe is, though it's damaged or cut short" with scenarios {
+  with_tool(() => {
+    var tape = long_tape()
+    tape[start_of(21) + 9000..start_of(23)].fill(0)
+    tape.truncate(each(tape.size, start_of(44) + 1))
+    write_file("tape", tape)
+    piped = read_tape(tape)
+    expect piped.stderr.contains("lost blocks 21 to 22\n") and piped.exit_code == 1
+    expect run_command("read tape") == piped
+    expect run_command("read tape -o found") == CommandResult { ..piped, stdout: "" }
+    expect read_file("found") == piped.stdout
+    expect run_command("read tape -o no/found") == run_command("read - -o no/found", input: tape)
+
+    tape[44..].fill(0)
+    write_file("tape", tape)
+    expect run_command("read tape -o found") == read_tape(tape)
+    expect read_file("found") == piped.stdout
+  })
+}
+
+test "whatever fails, a read on several cores leaves the old file or the whole new one"
+    with scenarios {
+  with_tool(() => {
+    write_file("tape", wav.header(none) + long_tape()[44..start_of(22)])
+    check_all_or_nothing("read tape -o beats")
+  })
+}

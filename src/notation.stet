@@ -101,7 +101,8 @@ fn Draft.finish(self) -> Pattern {
 }
 
 // This has room for the longest pattern.
-pub type Page = [u8; 256]
+pub const page_size = 256
+pub type Page = [u8; page_size]
 
 const label_size = 6
 

@@ -18,10 +18,10 @@ pub type Reader {
   deframer: Deframer,
   clock: BitClock,
   count: Size = 0,
-  elapsed: i32 = 0,
+  pub readonly elapsed: i32 = 0,
 }
 
-pub fn Reader.new() -> Reader {
+pub inline fn Reader.new() -> Reader {
   Reader { detector: Detector(), lanes: Lanes(), deframer: Deframer(), clock: BitClock() }
 }
 
@@ -38,6 +38,24 @@ pub fn Reader.feed<E>(edit self, sound: [u8], found: fn(Block) fails E) {
 pub fn Reader.flush<E>(edit self, found: fn(Block) fails E) {
   @end_round()
   while @next_block() is some(good) { found(good) }
+}
+
+// All that a reader keeps after a `flush`. Two with the same bookmark go on to read the same
+// blocks.
+pub type Bookmark { memory: crossings.Memory, clock: BitClock, leftover: framing.Leftover }
+
+pub fn Reader.bookmark(self) -> Bookmark {
+  require @elapsed == 0
+
+  Bookmark { memory: @detector.memory(), clock: @clock, leftover: @deframer.leftover() }
+}
+
+pub fn Reader.resume(edit self, bookmark: Bookmark) {
+  require @elapsed == 0
+
+  @detector.resume(bookmark.memory)
+  @clock = bookmark.clock
+  @deframer.resume(bookmark.leftover)
 }
 
 // The reader's fixed arrays are all the memory that these three need.

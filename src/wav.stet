@@ -39,9 +39,12 @@ pub table Problem | message: Str {
 }
 
 // A WAV file whose header has been read.
-pub type Source { input: io.Reader, pub readonly sample_count: Size? }
+pub type Source { input: io.Reader, file: io.File?, pub readonly sample_count: Size? }
 
-pub fn open(take input: io.Reader) -> Source {
+// Opens standard input if there's no path.
+pub fn open(path: Path?) -> Source {
+  file = if path is some(named) { io.open(named) } else { io.open_stdin() }
+  var input = if file is some(opened) { opened.reader() } else { io.stdin() }
   if input.fill(12) < 12 or input.buffered()[..4] != "RIFF" or input.buffered()[8..12] != "WAVE" {
     fail Problem.not_wav
   }
@@ -55,7 +58,11 @@ pub fn open(take input: io.Reader) -> Source {
     input.skip(8)
     if is_data {
       if not has_format { fail Problem.bad_header }
-      return Source { input, sample_count: if size == unknown_size { none } else { Int(size) / 2 } }
+      return Source {
+        input,
+        file,
+        sample_count: if size == unknown_size { none } else { Int(size) / 2 },
+      }
     }
 
     if is_format {
@@ -105,4 +112,32 @@ pub fn Source.play<E>(edit self, play: fn([u8]) fails E) -> Bool {
   }
 
   true
+}
+
+// Samples that are in a regular file, and so can be read in any order and by several cores.
+pub type Stored {
+  file: read io.File,
+  start: Size,
+  pub readonly sample_count: Size,
+  pub readonly is_whole: Bool,  // This is false if the header promised more.
+}
+
+// Returns none for a pipe or the like. It's only for a source that hasn't been played.
+pub fn Source.stored(self) -> Stored? {
+  read_file = try @file
+  start = @input.position()
+  present = max(try @input.size() - start, 0) / 2
+  promised = @sample_count else present
+  Stored {
+    file: read_file,
+    start,
+    sample_count: min(present, promised),
+    is_whole: present >= promised,
+  }
+}
+
+// Fills `sound` with the samples from this one on. Like an `io.Reader`, it fails if the file
+// shrank.
+pub fn Stored.load(self, sample: Size, edit sound: [u8]) {
+  if @file.read_at(@start + 2 * sample, edit sound) < sound.size { fail @file.error(:busy) }
 }

@@ -1,6 +1,5 @@
-#!/bin/sh
-# Sends long tapes through the built program, $PROGRAM, in pipes, and checks the reader's time and
-# memory. It runs in an empty folder.
+# Sends long tapes through the built program, $PROGRAM, in pipes and files, and checks the reader's
+# time and memory. optimized.sh runs it.
 set -e
 set -u
 
@@ -38,14 +37,33 @@ round_trip() {
   echo "$1 patterns: read in $seconds s and $kilobytes KB"
 }
 
+# Records this many patterns to a file, which is read on several cores. Sets `kilobytes` to the
+# least of three peaks, since they vary with how the cores take turns.
+from_file() {
+  patterns "$1" > saved
+  "$PROGRAM" record saved -o tape.wav
+  for _ in 1 2 3; do
+    env time -a -o "peaks$1" -f %M "$PROGRAM" read tape.wav > found 2> report
+    cmp saved found
+  done
+  kilobytes=$(sort -n "peaks$1" | head -n 1)
+  echo "$1 patterns: read from a file in $kilobytes KB"
+  rm tape.wav
+}
+
 round_trip 212  # a minute
 minute_kilobytes=$kilobytes
 
 round_trip 12722  # an hour
-[ "${seconds%.*}" -lt 5 ]
+[ "${seconds%.*}" -lt 2 ]
 [ "$kilobytes" -le $((minute_kilobytes + 1024)) ]
 
 round_trip 65535  # a full tape, of over five hours
+[ "$kilobytes" -le $((minute_kilobytes + 1024)) ]
+
+from_file 212
+minute_kilobytes=$kilobytes
+from_file 12722
 [ "$kilobytes" -le $((minute_kilobytes + 1024)) ]
 
 code=0

@@ -1,6 +1,5 @@
-#!/bin/sh
 # Checks that the built program, $PROGRAM, writes the very tapes and readings that it wrote before
-# it was tuned, from files and from pipes. It runs in an empty folder.
+# it was tuned, from files and from pipes. optimized.sh runs it.
 set -e
 set -u
 
@@ -23,6 +22,8 @@ answers() {
   awk -v count=1500 -f "$here/patterns.awk" > saved
   "$PROGRAM" record saved -o fresh.wav
   "$PROGRAM" record saved -o - | cmp - fresh.wav
+  "$PROGRAM" read - < fresh.wav 2> report | cmp - saved
+  "$PROGRAM" read fresh.wav -o /dev/stdout 2> report | cmp - saved
   echo fresh
   describe fresh.wav
 
