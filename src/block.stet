@@ -102,9 +102,10 @@ pub proof fn damaged_byte_is_caught(good: Frame, damaged: Frame, at: Int) {
   if at < checksum_at { crc.crc32_shows_change(0, good[..60], at, damaged[at]) }
 }
 
-// Numbers the patterns. Their id is a hash of them all, so the same patterns give the same tape.
-pub fn numbered(patterns: [Pattern]) -> List<Block> {
+// The id is a hash of all the patterns, so the same patterns give the same tape.
+pub fn recording_of(patterns: [Pattern]) -> Recording {
   require 1 <= patterns.size <= max_count
+  claim result.count == patterns.size
 
   var id = u32(0)
   for saved in patterns {
@@ -114,6 +115,13 @@ pub fn numbered(patterns: [Pattern]) -> List<Block> {
     id = crc.crc32(id, alone[..checksum_at])
   }
 
-  recording = Recording { id, count: patterns.size }
+  Recording { id, count: patterns.size }
+}
+
+// Returns the blocks that a recording of these patterns has.
+pub fn numbered(patterns: [Pattern]) -> List<Block> {
+  require 1 <= patterns.size <= max_count
+
+  recording = recording_of(patterns)
   List.filled_by(patterns.size, i => Block { recording, number: i + 1, pattern: patterns[i] })
 }

@@ -21,9 +21,11 @@ pub fn sound_of(samples: [i16]) -> List<u8> {
   sound
 }
 
+pub fn samples_of(sound: [u8]) -> List<i16> { sound.load_le16s(n => i16.wrap(n)) }
+
 pub fn tape_of(blocks: [Block]) -> List<i16> {
   var tape = List<i16>()
-  recorder.record(blocks, samples => tape.extend(samples))
+  recorder.record([], blocks.map(good => good.pattern), sound => tape.append(samples_of(sound)))
   tape
 }
 

@@ -79,14 +79,8 @@ fn record(input: Path?, out: Path?) {
     message: "a tape holds 1 to 65,535 patterns, not {patterns.size.with_commas()}",
   }
 
-  io.save_or_print(out, add => {
-    add(wav.header(recorder.sample_count(count)))
-    var bytes = List<u8>()
-    recorder.record(block.numbered(patterns), samples => {
-      wav.encode_samples(samples, edit bytes)
-      add(bytes)
-    })
-  })
+  header = wav.header(recorder.sample_count(count))
+  io.save_or_print(out, add => recorder.record(header, patterns, add))
 }
 
 fn Age.faults(self) -> Wear {

@@ -1,8 +1,9 @@
 // Records blocks in biphase-mark code: the signal flips at the start of every bit, and again in the
 // middle of a one. At 2,205 bits a second, zeros are a tone of 1,102.5 Hz, and ones are an octave
 // up.
-import ./block { Block }
+import ./block { Block, Frame }
 import ./framing
+import ./pattern { Pattern }
 import ./wav
 
 pub const samples_per_bit = 20
@@ -19,24 +20,77 @@ pub fn sample_count(blocks: block.Number) -> Size {
   blocks * samples_per_block + 2 * leader_samples
 }
 
-// Passes the whole tape to `emit`, a piece at a time.
-pub fn record<E>(blocks: [Block], emit: fn([i16]) fails E) {
-  leader = [i16(0); leader_samples]
-  emit(leader)
+// The sound of a zero and a one that start high, and then of those that start low. Each is padded
+// to a whole vector, whose excess the next bit overwrites.
+const shape_size = 64
 
-  var samples = [i16(0); samples_per_block], signal = i16(-level)
-  for saved in blocks {
-    frame = block.encode(saved)
-    for position in 0..framing.bits_per_block {
-      at = position * samples_per_bit
-      signal = -signal
-      samples[at..at + half_bit].fill(signal)
-      if framing.bit_at(frame, position) { signal = -signal }
-      samples[at + half_bit..at + samples_per_bit].fill(signal)
-    }
+const shapes: List<u8> = List.filled_by(4 * shape_size, at => {
+  (shape, sample) = (at / shape_size, at % shape_size / 2)
+  is_low = (shape >= 2) != (shape % 2 == 1 and sample >= half_bit)
+  u16.wrap(if is_low { -level } else { level }).le_bytes()[at % 2]
+})
 
-    emit(samples)
+const bit_bytes = 2 * samples_per_bit
+const block_bytes = 2 * samples_per_block
+const leader_bytes = 2 * leader_samples
+
+// Passes `header` and then the whole tape to `emit`, as a WAV file has it. All pieces but the last
+// are `wav.piece_bytes` long.
+pub fn record<E>(header: [u8], patterns: [Pattern], emit: fn([u8]) fails E) {
+  require 1 <= patterns.size <= block.max_count, header.size <= wav.header_size
+
+  var sound = List.filled(wav.piece_bytes + block_bytes + shape_size, u8(0))
+  sound[..header.size].copy_from(header)
+  var size = header.size + leader_bytes, signal = Signal {}
+  recording = block.recording_of(patterns)
+  for i, saved in patterns {
+    frame = block.encode(Block { recording, number: i + 1, pattern: saved })
+    signal.write_frame(frame, edit sound[size..])
+    size += block_bytes
+    emit_full_piece(edit sound, edit size, emit)
   }
 
-  emit(leader)
+  sound[size..][..leader_bytes].fill(0)
+  size += leader_bytes
+  emit_full_piece(edit sound, edit size, emit)
+  emit(sound[..size])
+}
+
+fn emit_full_piece<E>(edit sound: [u8], edit size: Int, emit: fn([u8]) fails E) {
+  if size < wav.piece_bytes { return }
+  emit(sound[..wav.piece_bytes])
+  size -= wav.piece_bytes
+  sound.copy_items(wav.piece_bytes, 0, size)
+}
+
+// `shape` is that of the next bit, if it's a zero.
+type Signal { shape: u8 where it == 0 or it == 2 = 0 }
+
+// Writes the bits that `framing.bit_at` gives.
+simd fn Signal.write_frame(edit self, frame: Frame, edit sound: [u8]) {
+  require sound.size >= block_bytes + shape_size
+
+  var signal = copy self
+  for at in 0..framing.lead_in_bits { signal.write_bit(0, at, edit sound) }
+  for i, byte in frame {
+    start = framing.lead_in_bits + 9 * i
+    signal.write_bit(1, start, edit sound)
+    for k in 0..8 { signal.write_bit((byte >> k) & 1, start + 1 + k, edit sound) }
+  }
+
+  for at in framing.bits_per_block - framing.tail_bits..framing.bits_per_block {
+    signal.write_bit(0, at, edit sound)
+  }
+
+  self = signal
+}
+
+inline fn Signal.write_bit(edit self, bit: u8, position: Size, edit sound: [u8]) {
+  require bit <= 1
+
+  shape = shapes[shape_size * Int(@shape + bit)..][..shape_size]
+  sound[bit_bytes * position..][..shape_size].copy_from(shape)
+
+  // A one flips twice, and so leaves the signal as it was.
+  @shape ^= 2 - 2 * bit
 }

@@ -1,8 +1,9 @@
-import ./helpers { some_blocks, tape_of }
+import ./helpers { some_blocks, sound_of, tape_of }
 
 test "the signal flips at every bit boundary, in the middle of each one, and nowhere else" {
   blocks = some_blocks(3, seed: each(1, 2, 3))
   tape = tape_of(blocks)
+  expect tape[4410] > 0
   expect tape.size == sample_count(3)
   expect (tape[..4410] + tape[tape.size - 4410..]).all(sample => sample == 0)
 
@@ -12,4 +13,27 @@ test "the signal flips at every bit boundary, in the middle of each one, and now
     expect tape[4410 + at].abs() == 8192
     expect (tape[4410 + at] != tape[4409 + at]) == (at % 20 == 0 or (bit and at % 20 == 10))
   }
+}
+
+test "a long tape comes in whole pieces, with the signal carried from one to the next" {
+  // The last block of 21 spills over a piece, and so does just the leader after 73.
+  blocks = some_blocks(each(21, 73))
+  header = wav.header(sample_count(blocks.size))
+  var pieces = List<List<u8>>()
+  record(header, blocks.map(saved => saved.pattern), piece => pieces.push(copy piece))
+  expect pieces[..pieces.size - 1].all(piece => piece.size == wav.piece_bytes)
+
+  var expected = List.filled(leader_samples, i16(0)), signal = i16(-level)
+  for saved in blocks {
+    frame = block.encode(saved)
+    for position in 0..framing.bits_per_block {
+      signal = -signal
+      expected.grow_by(half_bit, signal)
+      if framing.bit_at(frame, position) { signal = -signal }
+      expected.grow_by(half_bit, signal)
+    }
+  }
+
+  expected.grow_by(leader_samples, 0)
+  expect pieces.flatten() == header + sound_of(expected)
 }

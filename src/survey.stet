@@ -37,8 +37,8 @@ data Outcome { recovered: Int = 0, wrong: Int = 0 }
 fn trial(saved: [Block], faults: Wear, seed: Int) -> Outcome {
   var ager = Ager(faults, seed), reader = Reader(), outcome = Outcome {}
   var sound = List<u8>()
-  recorder.record(saved, fresh => {
-    wav.encode_samples(ager.feed(fresh), edit sound)
+  recorder.record([], saved.map(good => good.pattern), fresh => {
+    wav.encode_samples(ager.feed(fresh.load_le16s(n => i16.wrap(n))), edit sound)
     reader.feed(sound, good => outcome.count(good, saved))
   })
 
