@@ -6,6 +6,7 @@ import io
 import system
 import ./block { Block }
 import ./notation
+import ./pattern { Pattern }
 import ./reader { Reader }
 import ./recorder
 import ./sections { Joiner }
@@ -68,10 +69,25 @@ fn refuse_to_overwrite(input: Path?, out: Path?) {
   }
 }
 
+// Holds only a piece of the text at a time, or one line if that's longer.
+fn read_patterns(take input: io.Reader) -> List<Pattern> {
+  var parser = notation.Parser(), wanted = 1
+  while input.fill(wanted) >= wanted {
+    if input.buffered().find_last('\n') is some(end) {
+      parser.add_lines(input.buffered()[..end + 1])
+      input.skip(end + 1)
+    }
+
+    wanted = 2 * input.buffered().size + 1
+  }
+
+  parser.add_lines(input.buffered())
+  parser.finish()
+}
+
 fn record(input: Path?, out: Path?) {
   refuse_to_overwrite(input, out)
-  text = io.reader_or_stdin(input).read_all()
-  patterns = notation.parse(text) catch e {
+  patterns = read_patterns(io.reader_or_stdin(input)) catch notation.Mistake(e) {
     fail Refusal { message: "line {e.line_number}: {e.problem.message}" }
   }
 

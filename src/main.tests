@@ -57,6 +57,20 @@ test "record refuses bad input, and writes nothing" with scenarios {
   })
 }
 
+test "record reads a long file, whatever its lines are like" with scenarios {
+  with_tool(() => {
+    padding = each("\n".repeat(70_000), " \r\n".repeat(70_000), " ".repeat(200_000) + "\n")
+    write_file("padded", padding + beats.replace("\n\n", "\n" + padding).trim())
+    expect run_command("record padded -o padded_tape") == CommandResult {}
+    expect bytes_of("padded_tape") == recorded(beats)
+
+    write_file("padded", padding + "pattern a\n" + padding + "tempo 5")
+    line_number = 2 * padding.count("\n") + 2
+    expect run_command("record padded -o tape")
+      == refused("line {line_number}: the tempo is a whole number from 30 to 300")
+  })
+}
+
 test "whatever fails, record leaves the old tape or the whole new one" with scenarios {
   with_tool(() => {
     write_file("tape", "the old tape")

@@ -34,26 +34,43 @@ type Draft {
   tracks: [Track?; pattern.voice_count] = [none; pattern.voice_count],
 }
 
-pub fn parse(text: [u8]) -> List<Pattern> {
-  var patterns = List<Pattern>()
-  var draft: Draft? = none
-  for index, line in text.lines() {
-    line_number = index + 1
+// Reads a file of patterns, some lines at a time.
+pub type Parser { patterns: List<Pattern> = [], draft: Draft? = none, line_number: Size = 0 }
+
+pub fn Parser.new() -> Parser { Parser {} }
+
+// The text has to end where a line or the file does.
+pub fn Parser.add_lines(edit self, text: [u8]) {
+  for line in text.lines() {
+    @line_number += 1
+    line_number = @line_number
     word = line.words().first() else continue
     value = line.trim().strip_prefix(word)?.trim() else panic("a line starts with its first word")
     if word == "pattern" {
-      if draft is some(done) { patterns.push(done.finish()) }
+      @end_pattern()
       name = parse_name(value) else fail Mistake { line_number, problem: :bad_name }
-      draft = Draft { line_number, name }
-    } else if edit draft is some(current) {
+      @draft = Draft { line_number, name }
+    } else if edit @draft is some(current) {
       current.set(word, value) catch problem { fail Mistake { line_number, problem } }
     } else {
       fail Mistake { line_number, problem: :no_pattern }
     }
   }
+}
 
-  if draft is some(done) { patterns.push(done.finish()) }
-  patterns
+fn Parser.end_pattern(edit self) {
+  if @draft is some(done) { @patterns.push(done.finish()) }
+}
+
+pub fn Parser.finish(take self) -> List<Pattern> {
+  @end_pattern()
+  take @patterns
+}
+
+pub fn parse(text: [u8]) -> List<Pattern> {
+  var parser = Parser()
+  parser.add_lines(text)
+  parser.finish()
 }
 
 fn parse_name(text: [u8]) -> [u8; pattern.name_size]? {
