@@ -37,7 +37,8 @@ pub fn blocks_on(tape: [i16], piece_size: Size = 10_000) -> List<Block> {
 }
 
 pub fn worn(tape: [i16], faults: Wear, seed: Int = 1, piece_size: Size = 10_000) -> List<i16> {
-  var ager = Ager(faults, seed), samples = List<i16>()
-  for piece in tape.chunks(piece_size) { samples.append(ager.feed(piece)) }
-  samples + ager.finish()
+  var ager = Ager(faults, seed), sound = List<u8>()
+  for piece in tape.chunks(piece_size) { ager.feed(sound_of(piece), more => sound.extend(more)) }
+  ager.finish(more => sound.extend(more))
+  samples_of(sound)
 }

@@ -116,16 +116,11 @@ fn age(input: Path?, out: Path?, faults: Wear, seed: Int) {
   refuse_to_overwrite(input, out)
   var tape = wav.open(input)
   io.save_or_print(out, add => {
-    var ager = Ager(faults, seed), bytes = List<u8>()
-    add(wav.header(tape.sample_count.map(count => ager.worn_size(count))))
-    is_whole = tape.play(sound => {
-      wav.encode_samples(ager.feed(sound.load_le16s(n => i16.wrap(n))), edit bytes)
-      add(bytes)
-    })
-
+    var ager = Ager(faults, seed)
+    add(wav.header(tape.sample_count.map(count => ager.faults.worn_size(count))))
+    is_whole = tape.play(sound => ager.feed(sound, add))
     if not is_whole { fail Refusal { message: cut_short } }
-    wav.encode_samples(ager.finish(), edit bytes)
-    add(bytes)
+    ager.finish(add)
   })
 }
 

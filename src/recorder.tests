@@ -37,3 +37,9 @@ test "a long tape comes in whole pieces, with the signal carried from one to the
   expected.grow_by(leader_samples, 0)
   expect pieces.flatten() == header + sound_of(expected)
 }
+
+test "samples are little-endian" {
+  var sound = List<u8>()
+  record([], [some_blocks(1)[0].pattern], piece => sound.extend(piece))
+  expect sound[2 * (leader_samples + 19)..][..4] == [0x00, 0x20, 0x00, 0xe0]
+}

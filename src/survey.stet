@@ -5,7 +5,6 @@ import ./block { Block }
 import ./pattern
 import ./reader { Reader }
 import ./recorder
-import ./wav
 import ./wear { Ager, Wear }
 
 // Each fault is tried at 1 to `levels` times its step.
@@ -36,14 +35,11 @@ data Outcome { recovered: Int = 0, wrong: Int = 0 }
 // Records, ages and reads the tape in one stream, so that it's never held in memory.
 fn trial(saved: [Block], faults: Wear, seed: Int) -> Outcome {
   var ager = Ager(faults, seed), reader = Reader(), outcome = Outcome {}
-  var sound = List<u8>()
   recorder.record([], saved.map(good => good.pattern), fresh => {
-    wav.encode_samples(ager.feed(fresh.load_le16s(n => i16.wrap(n))), edit sound)
-    reader.feed(sound, good => outcome.count(good, saved))
+    ager.feed(fresh, worn => reader.feed(worn, good => outcome.count(good, saved)))
   })
 
-  wav.encode_samples(ager.finish(), edit sound)
-  reader.feed(sound, good => outcome.count(good, saved))
+  ager.finish(worn => reader.feed(worn, good => outcome.count(good, saved)))
   reader.flush(good => outcome.count(good, saved))
   outcome
 }

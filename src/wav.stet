@@ -30,13 +30,6 @@ pub fn header(sample_count: Size?) -> List<u8> {
   bytes
 }
 
-// Replaces `bytes` with the samples' bytes.
-pub simd fn encode_samples(samples: [i16], edit bytes: List<u8>) {
-  bytes.grow_to(2 * samples.size, 0)
-  bytes.truncate(2 * samples.size)
-  for i, sample in samples { bytes.store_le16(2 * i, u16.wrap(sample)) }
-}
-
 pub table Problem | message: Str {
   not_wav         | "the tape isn't a WAV file"
   bad_header      | "the tape's WAV header is damaged or incomplete"

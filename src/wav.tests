@@ -10,9 +10,3 @@ test "a length that's unknown or too great is left open" {
   bytes = header(each(none, 1 << 31))
   expect bytes.le32(4) == 0xffff_ffff and bytes.le32(40) == 0xffff_ffff
 }
-
-test "samples are little-endian" {
-  var bytes = List.filled(9, u8(7))
-  encode_samples([0x0102, -2], edit bytes)
-  expect bytes == [2, 1, 0xfe, 0xff]
-}

@@ -1,5 +1,67 @@
 import ./helpers { worn }
 
+// The plain version takes a sample at a time.
+fn plain_worn(tape: [i16], wear: Wear, seed: Int) -> List<i16> {
+  var rng = random.new(seed), samples = List<i16>(), dropout_start = 0, dropout_end = 0
+  transport = Transport(wear, edit rng)
+  hiss_key = u32.wrap(rng.next())
+  hiss = F32(wear.hiss / 100.0 * 8192.0)
+  var position = 0, step = 0
+  for sample in 0..Faults(wear, seed).worn_size(tape.size) {
+    if sample % 64 == 0 {
+      position = transport.position(sample)
+      step = (transport.position(sample + 64) - position) / 64
+    }
+
+    before = Int(tape.get(position >> 16) else 0)
+    after = Int(tape.get((position >> 16) + 1) else 0)
+    var signal = F32(before) + F32(position & 0xffff) / 65_536.0 * F32(after - before)
+    position += step
+
+    if wear.dropouts > 0.0 and sample >= dropout_end {
+      minutes = -(1.0 - rng.float()).ln() / wear.dropouts
+      dropout_start = dropout_end + (minutes * 2_646_000.0).to_int_clamped(0, 1 << 60)
+      dropout_end = dropout_start + rng.between(220, 2205)
+    }
+
+    if dropout_start <= sample < dropout_end { signal = 0.0 }
+    signal += hiss * plain_noise(hiss_key +% u32.wrap(sample))
+    if wear.invert { signal = -signal }
+    samples.push(i16(signal.round_half_even().to_int_clamped(-32_768, 32_767)))
+  }
+
+  samples
+}
+
+fn plain_noise(key: u32) -> F32 {
+  var hash = (key ^ (key >> 16)) *% 0x7feb_352d
+  hash = (hash ^ (hash >> 15)) *% 0x846c_a68b
+  total = (hash ^ (hash >> 16)).le_bytes().sum(byte => Int(byte))
+  (F32(total) - 510.0) / 147.8
+}
+
+fn loud_noise(seed: Int, size: Size) -> List<i16> {
+  var rng = random.new(seed)
+  List.filled_by(size, _ => i16.wrap(rng.next()))
+}
+
+test "matches the plain version on any wear" (faults: Wear, seed: u32, size: u16) {
+  tape = loud_noise(seed, size)
+  expect worn(tape, faults, seed) == plain_worn(tape, faults, seed)
+}
+
+test "matches the plain version at the limits of each fault" {
+  tape = loud_noise(1, 70_000)
+  faults = each(
+    Wear { wow: 50.0 },
+    Wear { wow: 50.0, stretch: 100.0, hiss: 400.0, dropouts: 6000.0, invert: true },
+    Wear { ..after_years(45.0), dropouts: 100.0 },
+  )
+
+  seed = each(1, 2)
+  expect worn(tape, faults, seed) == plain_worn(tape, faults, seed)
+}
+
 test "no wear changes nothing, and inverting only negates" (samples: List<i16>, seed: u32) {
   expect worn(samples, Wear {}, seed) == samples
   expect worn(samples, Wear { invert: true }, seed)
@@ -14,13 +76,13 @@ test "any wear gives the promised length, however the tape is cut up" (
 ) {
   tape = List.filled(300, samples).join([])
   whole = worn(tape, faults, seed)
-  expect whole.size == Ager(faults, seed).worn_size(tape.size)
+  expect whole.size == Faults(faults, seed).worn_size(tape.size)
   expect worn(tape, faults, seed, Int(piece_size) + 1) == whole
 }
 
 test "the end of the tape is never cut off" (faults: Wear, seed: u32, size: u16) {
-  ager = Ager(faults, seed)
-  expect ager.transport.position(ager.worn_size(size) + 1) >= Int(size) << fraction_bits
+  planned = Faults(faults, seed)
+  expect planned.transport.position(planned.worn_size(size) + 1) >= Int(size) << fraction_bits
 }
 
 test "another seed gives other wear" {
@@ -39,7 +101,7 @@ test "wow swings the speed by its percentage, and flutter by a fifth more" {
 }
 
 test "stretch lengthens the tape by its percentage, over a whole swing" {
-  transport = Ager(Wear { stretch: 25.0 }, each(1, 2)).transport
+  transport = Faults(Wear { stretch: 25.0 }, each(1, 2)).transport
   expect ((transport.position(7 * 44_100) >> fraction_bits) - 7 * 44_100 * 4 / 5).abs() <= 1
 }
 
@@ -65,4 +127,8 @@ test "dropouts have the rate and the lengths that were asked for" {
 
   expect 65 <= lengths.size <= 115
   expect lengths.all(samples => 220 <= samples <= 2205)
+}
+
+test "scaling a sum of four bytes is exactly dividing it" {
+  for sum in -510..=510 { expect scaled(F32(sum)) == F32(sum) / 147.8 }
 }
