@@ -36,8 +36,14 @@ pub fn blocks_on(tape: [i16], piece_size: Size = 10_000) -> List<Block> {
   blocks
 }
 
-pub fn worn(tape: [i16], faults: Wear, seed: Int = 1, piece_size: Size = 10_000) -> List<i16> {
-  var ager = Ager(faults, seed), sound = List<u8>()
+pub fn worn(
+  tape: [i16],
+  faults: Wear,
+  seed: Int = 1,
+  piece_size: Size = 10_000,
+  runs: Size = 1,
+) -> List<i16> {
+  var ager = Ager(faults, seed, runs), sound = List<u8>()
   for piece in tape.chunks(piece_size) { ager.feed(sound_of(piece), more => sound.extend(more)) }
   ager.finish(more => sound.extend(more))
   samples_of(sound)

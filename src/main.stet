@@ -6,11 +6,11 @@ import io
 import system
 import ./block { Block }
 import ./notation
+import ./output
 import ./pattern { Pattern }
 import ./reader { Reader }
 import ./recorder
 import ./sections { Joiner }
-import ./spread
 import ./survey
 import ./tally { Gap, Tally }
 import ./wav
@@ -112,15 +112,36 @@ fn Age.faults(self) -> Wear {
 
 const cut_short = "the file ends before its header says that it should"
 
+// With fewer, the cores wait for each other too often. More only take more memory.
+const runs_per_batch = 16
+
 fn age(input: Path?, out: Path?, faults: Wear, seed: Int) {
   refuse_to_overwrite(input, out)
   var tape = wav.open(input)
-  io.save_or_print(out, add => {
-    var ager = Ager(faults, seed)
-    add(wav.header(tape.sample_count.map(count => ager.faults.worn_size(count))))
-    is_whole = tape.play(sound => ager.feed(sound, add))
+  output.save_or_print(out, (edit worn, add) => {
+    var ager = Ager(faults, seed, runs: runs_per_batch)
+    worn.write(wav.header(tape.sample_count.map(count => ager.faults.worn_size(count))))
+    is_whole = if tape.stored() is some(stored) {
+      // A file is read straight to where it's needed.
+      for part in sections.cut(stored.sample_count, 1 << 20) {
+        ager.feed_until(
+          part.to,
+          (at, edit room) => stored.load(at, edit room),
+          sound => worn.write(sound),
+        )
+        worn.pass_on(add)
+      }
+
+      stored.is_whole
+    } else {
+      tape.play(fresh => {
+        ager.feed(fresh, sound => worn.write(sound))
+        worn.pass_on(add)
+      })
+    }
+
     if not is_whole { fail Refusal { message: cut_short } }
-    ager.finish(add)
+    ager.finish(sound => worn.write(sound))
   })
 }
 
@@ -165,23 +186,21 @@ type Progress { joiner: Joiner, tally: Tally }
 fn read_on_cores(tape: wav.Stored, out: Path?) -> Tally {
   cores.at_most(sections.max_cores)
   var done = Progress { joiner: Joiner(), tally: Tally() }
-  spread.save_or_print(
-    out,
-    sections.cut(tape.sample_count, sections.best_size(tape.sample_count)),
-    edit done,
-    work: section => sections.read_ahead(section, (at, edit sound) => tape.load(at, edit sound)),
-    add: (edit progress, take reading) => {
-      blocks = progress.joiner.join(reading, (at, edit sound) => tape.load(at, edit sound))
-      var text = List<u8>()
-      text.reserve_exact(blocks.size * notation.page_size)
-      for good in blocks {
-        give_back(good, edit progress.tally, bytes => text.extend(bytes))
-      }
+  output.save_or_print(out, (edit patterns, add) => {
+    patterns.fold(
+      add,
+      sections.cut(tape.sample_count, sections.best_size(tape.sample_count)),
+      edit done,
+      work: section => sections.read_ahead(section, (at, edit sound) => tape.load(at, edit sound)),
+      write: (edit progress, take reading, edit text) => {
+        for good in progress.joiner.join(reading, (at, edit sound) => tape.load(at, edit sound)) {
+          give_back(good, edit progress.tally, bytes => text.write(bytes))
+        }
+      },
+    )
 
-      text
-    },
-    finish: progress => end_reading(progress.tally, tape.is_whole),
-  )
+    end_reading(done.tally, tape.is_whole)
+  })
 
   done.tally
 }

@@ -242,6 +242,8 @@ test "age refuses bad options and bad tapes, and writes nothing" with scenarios 
     }
 
     expect run_command("age - -o worn", input: fresh[..9000]) == refused(cut_short)
+    write_file("short", fresh[..9000])
+    expect run_command("age short -o worn") == refused(cut_short)
     expect run_command("age tape -o tape") == refused("the output would overwrite the input")
     expect read_file_bytes("worn") is none and bytes_of("tape") == fresh
   })

@@ -8,6 +8,7 @@
 //
 // wear.tests has the plain version, which takes a sample at a time.
 import math { tau }
+import parallel
 import random
 import ./recorder
 import ./wav
@@ -120,10 +121,12 @@ type Signal = [F32; slice_size]
 
 // The fresh tape never goes by at twice its speed, so 16 worn samples come from a window of 32.
 const window_size = 34
-const max_fresh_run = 2 * run_size + 96 + window_size
+
+// A segment's windows reach no further than this from its start.
+const reach = 2 * (segment_size - 16) + window_size
 
 // Gives the dropouts in order. It starts with an empty one.
-pub type DropoutPlan { per_minute: Dropouts, rng: random.Rng, start: Int = 0, end: Int = 0 }
+type DropoutPlan { per_minute: Dropouts, rng: random.Rng, start: Int = 0, end: Int = 0 }
 
 // Each dropout comes an exponentially distributed time after the last, as chance events do.
 fn DropoutPlan.advance(edit self) {
@@ -164,7 +167,7 @@ const inverse_error = F32(1.0 / F64(spread) - F64(inverse))
 inline fn scaled(sum: F32) -> F32 { sum.mul_add(inverse, sum * inverse_error) }
 
 // All the faults of one tape. It can wear any part, given a plan that hasn't gone past its start.
-pub type Faults { transport: Transport, finish: Finish, pub readonly dropouts: DropoutPlan }
+pub type Faults { transport: Transport, finish: Finish, dropouts: DropoutPlan }
 
 // The same wear and seed always do the same to a tape.
 pub fn Faults.new(wear: Wear, seed: Int) -> Faults {
@@ -187,39 +190,24 @@ pub fn Faults.worn_size(self, fresh_size: Size) -> Size {
   size.ceil().to_int() else panic("a tape isn't endless")
 }
 
-// Adds the worn samples in `from..to` to `worn`. `load` fills its bytes with the fresh samples from
-// a place on, and the fresh tape, which has `fresh_size` of them, is followed by silence.
-pub fn Faults.play<E>(
+// Fills `worn` with the run that begins at the sample `start`. `fresh` begins at `fresh_start`.
+fn Faults.play(
   self,
-  from: Size,
-  to: Size,
-  edit dropouts: DropoutPlan,
-  fresh_size: Size,
-  load: fn(Size, edit [u8]) fails E,
-  edit worn: List<u8>,
+  start: Size,
+  plan: DropoutPlan,
+  fresh: [u8],
+  fresh_start: Size,
+  edit worn: [u8],
 ) {
-  var positions = [0; run_segments + 8]
-  var fresh = [u8(0); 2 * max_fresh_run]
-  var signal = [F32(0); slice_size], sound = [u8(0); 2 * slice_size]
-  for start in from.round_down(segment_size)..to by run_size {
-    segments = min(run_size, to - start).ceil_div(segment_size)
-    @transport.positions(start, edit positions[..(segments + 1).round_up(8)])
+  require worn.size % (2 * slice_size) == 0, worn.size <= 2 * run_size
 
-    fresh_start = positions[0] >> fraction_bits
-    needed = (positions[segments] >> fraction_bits) + 2 - fresh_start
-    present = (fresh_size - fresh_start).clamp(0, needed)
-    if present > 0 { load(fresh_start, edit fresh[..2 * present]) }
-    fresh[2 * present..2 * needed].fill(0)
-
-    for segment in 0..segments by slice_segments {
-      count = min(slice_segments, segments - segment)
-      slice_start = start + segment * segment_size
-      (first, end) = (max(slice_start, from), min(slice_start + count * segment_size, to))
-      resample(fresh, fresh_start, positions[segment..=segment + count], edit signal)
-      dropouts.each_in(first, end, (a, b) => signal[a - slice_start..b - slice_start].fill(0.0))
-      @finish.apply(signal, slice_start, count, edit sound)
-      worn.extend(sound[2 * (first - slice_start)..2 * (end - slice_start)])
-    }
+  var positions = [0; run_segments + 8], signal = [F32(0); slice_size], dropouts = copy plan
+  @transport.positions(start, edit positions[..worn.size / 2 / segment_size + 8])
+  for at in 0..worn.size / 2 by slice_size {
+    from = start + at
+    resample(fresh, fresh_start, positions[at / segment_size..][..slice_segments + 1], edit signal)
+    dropouts.each_in(from, from + slice_size, (a, b) => signal[a - from..b - from].fill(0.0))
+    @finish.apply(signal, from, edit worn[2 * at..][..2 * slice_size])
   }
 }
 
@@ -231,7 +219,7 @@ simd fn resample(fresh: [u8], fresh_start: Size, positions: [Int], edit signal: 
   for segment in 0..positions.size - 1 {
     start = positions[segment] - (fresh_start << fraction_bits)
     step = Step((positions[segment + 1] - positions[segment]) / segment_size)
-    heard = fresh[2 * (start >> fraction_bits)..][..2 * (96 + window_size)]
+    heard = fresh[2 * (start >> fraction_bits)..][..2 * reach]
     for row in 0..segment_size / 16 {
       position = (start & fraction_mask) + 16 * row * step
       window = heard[2 * (position >> fraction_bits)..][..2 * window_size]
@@ -270,25 +258,19 @@ inline fn interpolate(window: [u8], first: Int, step: Step) -> [F32; 16] {
   signal
 }
 
-// Adds hiss to this many segments, which begin at the sample `start`, and makes samples of them.
-simd fn Finish.apply(
-  self,
-  signal: Signal,
-  start: Size,
-  segments: Size,
-  edit sound: [u8; 2 * slice_size],
-) {
-  require segments <= slice_segments
+// Adds hiss to a slice that begins at the sample `start`, and makes samples of it.
+simd fn Finish.apply(self, signal: Signal, start: Size, edit sound: [u8]) {
+  require sound.size == 2 * slice_size
 
   // The hashes go through memory, from where their bytes can be added up at once.
   var hashes = [u8(0); 4 * slice_size]
-  for at in 0..segments * segment_size by 16 {
+  for at in 0..slice_size by 16 {
     var row = [u32(0); 16]
     for k in 0..16 { row[k] = hash(@hiss_key +% u32.wrap(start + at) +% u32(k)) }
     for k in 0..16 { hashes.store_le32(4 * (at + k), row[k]) }
   }
 
-  for at in 0..segments * segment_size by 32 {
+  for at in 0..slice_size by 32 {
     var values = [i32(0); 32]
     for half in 0..2 {
       var bytes = [u8(0); 64], sums = [i32(0); 16]
@@ -310,49 +292,95 @@ simd fn Finish.apply(
   }
 }
 
-// Wears a tape that comes as a stream.
+// Wears a tape as a stream, in batches. Other cores work on one while this one emits the last.
 pub type Ager {
   pub readonly faults: Faults,
+  batch_size: Size where it > 0,
   dropouts: DropoutPlan,
-  fresh: List<u8> = [],   // The input that's still needed.
-  fresh_start: Size = 0,  // The sample of the fresh tape that it begins with.
-  written: Size = 0,
-  worn: List<u8> = [],
+  fresh: List<u8> = [],   // This begins with the input that's still needed.
+  fresh_start: Size = 0,  // Those are these samples of the fresh tape.
+  fresh_end: Size = 0,
+  played: Size = 0,
+  ready: List<u8> = [],  // The last batch, which hasn't been emitted.
+  spare: List<u8> = [],
 }
 
-pub fn Ager.new(wear: Wear, seed: Int) -> Ager {
+// A batch has this many runs, each of which can go to a core of its own.
+pub fn Ager.new(wear: Wear, seed: Int, runs: Size = 1) -> Ager {
+  require 1 <= runs <= 1024
+
   faults = Faults(wear, seed)
-  Ager { faults, dropouts: faults.dropouts }
+  Ager { faults, batch_size: runs * run_size, dropouts: faults.dropouts }
 }
 
-// Takes the fresh tape's next samples, and passes `emit` the runs of worn ones that they settle.
-pub fn Ager.feed<E>(edit self, sound: [u8], emit: fn([u8]) fails E) {
-  @fresh.extend(sound)
-  var end = @written
-  while @heard_at(end + run_size) + 2 <= @fresh_size() { end += run_size }
-  if end == @written { return }
-
-  @play_until(end, emit)
-  used = @heard_at(end) - @fresh_start
-  @fresh.remove_range(0, 2 * used)
-  @fresh_start += used
+// Takes the fresh tape's next samples, and passes `emit` some worn ones, as a WAV file has them.
+pub fn Ager.feed<E>(edit self, sound: [u8], emit: nonblocking fn([u8]) fails E) {
+  start = @fresh_end
+  @feed_until(
+    start + sound.size / 2,
+    (at, edit room) => room.copy_from(sound[2 * (at - start)..][..room.size]),
+    emit,
+  )
 }
 
-// Passes `emit` the rest of the worn tape.
-pub fn Ager.finish<E>(take self, emit: fn([u8]) fails E) {
-  @play_until(@faults.worn_size(@fresh_size()), emit)
+// Does the same for the samples before `end`. `load` fills its bytes with those from a place on.
+pub fn Ager.feed_until<E>(
+  edit self,
+  end: Size,
+  load: fn(Size, edit [u8]) fails E,
+  emit: nonblocking fn([u8]) fails E,
+) {
+  while @fresh_end < end {
+    needed = @needed_for(@batch_size)
+    @load_until(min(needed, end), load)
+    if needed <= end { @play(@batch_size, emit) }
+  }
 }
 
-fn Ager.fresh_size(self) -> Size { @fresh_start + @fresh.size / 2 }
+// Passes `emit` the rest of the worn tape, for which the fresh one is followed by silence.
+pub fn Ager.finish<E>(take self, emit: nonblocking fn([u8]) fails E) {
+  end = @faults.worn_size(@fresh_end)
+  while @played < end {
+    size = min((end - @played).round_up(slice_size), @batch_size)
+    @load_until(max(@needed_for(size), @fresh_end), (_, edit room) => room.fill(0))
+    @play(size, emit)
+  }
+
+  emit(@ready[..@ready.size - 2 * (@played - end)])
+}
+
+fn Ager.load_until<E>(edit self, end: Size, load: fn(Size, edit [u8]) fails E) {
+  @fresh.grow_to(2 * (end - @fresh_start), 0)
+  load(@fresh_end, edit @fresh[2 * (@fresh_end - @fresh_start)..2 * (end - @fresh_start)])
+  @fresh_end = end
+}
 
 fn Ager.heard_at(self, sample: Size) -> Size { @faults.transport.position(sample) >> fraction_bits }
 
-fn Ager.play_until<E>(edit self, end: Size, emit: fn([u8]) fails E) {
-  @worn.clear()
-  @faults.play(@written, end, edit @dropouts, @fresh_size(), (at, edit sound) => {
-    sound.copy_from(@fresh[2 * (at - @fresh_start)..][..sound.size])
-  }, edit @worn)
+// Returns how much of the fresh tape has to be there, for this many more worn samples.
+fn Ager.needed_for(self, size: Size) -> Size { @heard_at(@played + size) + reach }
 
-  @written = end
-  emit(@worn)
+// Emits the batch that's ready, and meanwhile makes the next.
+fn Ager.play<E>(edit self, size: Size, emit: nonblocking fn([u8]) fails E) {
+  plans = List.filled_by(size.ceil_div(run_size), run => {
+    plan = copy @dropouts
+    @dropouts.each_in(@played, @played + min((run + 1) * run_size, size), (_, _) => {})
+    plan
+  })
+
+  var next = @spare.take()
+  next.grow_to(2 * size, 0)
+  next.truncate(2 * size)
+  _ = parallel.both_complete(
+    () => emit(@ready),
+    () => next.parallel_chunks(2 * run_size, (at, edit run) => {
+      @faults.play(@played + at / 2, plans[at / 2 / run_size], @fresh, @fresh_start, edit run)
+    }),
+  )
+
+  @spare = replace(edit @ready, next)
+  @played += size
+  start = @heard_at(@played)
+  @fresh.copy_items(2 * (start - @fresh_start), 0, 2 * (@fresh_end - start))
+  @fresh_start = start
 }

@@ -58,8 +58,8 @@ test "matches the plain version at the limits of each fault" {
     Wear { ..after_years(45.0), dropouts: 100.0 },
   )
 
-  seed = each(1, 2)
-  expect worn(tape, faults, seed) == plain_worn(tape, faults, seed)
+  (seed, runs) = each((1, 1), (2, 3), (3, 16))
+  expect worn(tape, faults, seed, runs: runs) == plain_worn(tape, faults, seed)
 }
 
 test "no wear changes nothing, and inverting only negates" (samples: List<i16>, seed: u32) {

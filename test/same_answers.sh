@@ -24,6 +24,16 @@ answers() {
   "$PROGRAM" record saved -o - | cmp - fresh.wav
   "$PROGRAM" read - < fresh.wav 2> report | cmp - saved
   "$PROGRAM" read fresh.wav -o /dev/stdout 2> report | cmp - saved
+
+  # A named pipe is written in another way than a file or standard output is.
+  mkfifo pipe
+  "$PROGRAM" read fresh.wav -o pipe 2> report &
+  cmp pipe saved
+  wait $!
+  "$PROGRAM" age fresh.wav -o pipe &
+  cmp pipe fresh.wav
+  wait $!
+
   echo fresh
   describe fresh.wav
 
