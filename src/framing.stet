@@ -18,10 +18,17 @@ pub const bits_per_block = lead_in_bits + body_bits + tail_bits
 // This much of a lead-in is enough. It's more than a byte's eight zeros.
 const enough_zeros = 12
 
+// Returns one of the nine bits that carry a byte.
+pub inline fn byte_bit(byte: u8, k: Int) -> Bool {
+  require 0 <= k < 9
+
+  k == 0 or (byte >> (k - 1)) & 1 == 1
+}
+
 pub fn bit_at(frame: Frame, position: Size) -> Bool {
   at = position - lead_in_bits
   if not (0 <= at < body_bits) { return false }
-  at % 9 == 0 or (frame[at / 9] >> (at % 9 - 1)) & 1 == 1
+  byte_bit(frame[at / 9], at % 9)
 }
 
 // Every ninth bit of a block's body is a one, whatever the block holds.
@@ -110,14 +117,15 @@ inline fn Deframer.window(self, at: Place) -> u64 {
 
 // Finds the next one that follows enough zeros.
 inline fn Deframer.next_start(self) -> Int? {
-  claim if result is some(start) { @searched + enough_zeros <= start }
+  claim if result is some(start) { @searched + enough_zeros <= start < @size }
 
   for at in @searched..@size by 64 - enough_zeros {
     bits = @window(at)
     two = ~bits & (~bits >> 1)
     four = two & (two >> 2)
     starts = four & (four >> 4) & (four >> 8) & (bits >> enough_zeros)
-    if starts != 0 { return at + starts.trailing_zeros() + enough_zeros }
+    start = at + starts.trailing_zeros() + enough_zeros
+    if starts != 0 and start < @size { return start }
   }
 
   none

@@ -74,8 +74,9 @@ simd fn Signal.write_frame(edit self, frame: Frame, edit sound: [u8]) {
   for at in 0..framing.lead_in_bits { signal.write_bit(0, at, edit sound) }
   for i, byte in frame {
     start = framing.lead_in_bits + 9 * i
-    signal.write_bit(1, start, edit sound)
-    for k in 0..8 { signal.write_bit((byte >> k) & 1, start + 1 + k, edit sound) }
+    for k in 0..9 {
+      signal.write_bit(u8(framing.byte_bit(byte, k)), start + k, edit sound)
+    }
   }
 
   for at in framing.bits_per_block - framing.tail_bits..framing.bits_per_block {
