@@ -6,7 +6,6 @@
 // true one. Everything else is left to `BitClock.cross`, so a bad guess costs only time.
 part of clock
 
-import hint
 import masks
 import ./framing { Bits }
 
@@ -138,8 +137,6 @@ inline fn Clocks.cross(edit self, times: Row, edit leg: Leg) {
 simd fn transpose(times: [i32], stride: Stride, edit steps: [Row]) {
   require times.size >= (lane_count - 1) * stride + lane_count, steps.size >= lane_count
 
-  hint.no_inline()
-
   var rows = [[i32(0); lane_count]; lane_count]
   for lane in 0..lane_count {
     for k in 0..lane_count { rows[lane][k] = times[lane * stride + k] }
@@ -174,7 +171,9 @@ pub type Lanes {
 pub inline fn Lanes.new() -> Lanes { Lanes {} }
 
 // Takes `clock` through these crossings, and passes `emit` the bits.
-pub simd fn Lanes.run(edit self, edit clock: BitClock, times: [i32], emit: fn(Bits)) {
+// This isn't a `simd fn`, so that those that it calls aren't inlined, and keep their AVX-512
+// versions.
+pub fn Lanes.run(edit self, edit clock: BitClock, times: [i32], emit: fn(Bits)) {
   legs = min(warm_up_legs + (times.size / leg_size - warm_up_legs) / lane_count, max_legs)
   if legs <= warm_up_legs or not fits_in_lanes(clock, times) {
     clock.cross_all(times, emit)
@@ -229,8 +228,6 @@ fn guess_after(times: [i32]) -> BitClock {
 }
 
 simd fn Lanes.run_leg(edit self, number: Int, steps: [Row]) {
-  hint.no_inline()
-
   var clocks = copy @clocks[number], leg = Leg {}
   for step in steps { clocks.cross(step, edit leg) }
 

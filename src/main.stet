@@ -1,7 +1,6 @@
 // The command line. Only this module opens files.
 import cli
 import cores
-import hint
 import io
 import system
 import ./block { Block }
@@ -169,8 +168,6 @@ fn end_reading(tally: Tally, is_whole: Bool) {
 }
 
 fn read_in_order(edit tape: wav.Source, out: Path?) -> Tally {
-  hint.no_inline()  // Its reader would add to the stack of every command.
-
   var reader = Reader(), tally = Tally()
   io.save_or_print(out, add => {
     is_whole = tape.play(sound => reader.feed(sound, good => give_back(good, edit tally, add)))
