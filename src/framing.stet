@@ -22,7 +22,7 @@ const enough_zeros = 12
 pub inline fn byte_bit(byte: u8, k: Int) -> Bool {
   require 0 <= k < 9
 
-  k == 0 or (byte >> (k - 1)) & 1 == 1
+  ((2 * Int(byte) + 1) >> k) & 1 == 1
 }
 
 pub fn bit_at(frame: Frame, position: Size) -> Bool {

@@ -25,7 +25,7 @@ pub fn samples_of(sound: [u8]) -> List<i16> { sound.load_le16s(n => i16.wrap(n))
 
 pub fn tape_of(blocks: [Block]) -> List<i16> {
   var tape = List<i16>()
-  recorder.record([], blocks.map(good => good.pattern), sound => tape.append(samples_of(sound)))
+  recorder.record(blocks.map(good => good.pattern), sound => tape.append(samples_of(sound)))
   tape
 }
 

@@ -94,8 +94,13 @@ fn record(input: Path?, out: Path?) {
     message: "a tape holds 1 to 65,535 patterns, not {patterns.size.with_commas()}",
   }
 
-  header = wav.header(recorder.sample_count(count))
-  io.save_or_print(out, add => recorder.record(header, patterns, add))
+  output.save_or_print(out, (edit tape, add) => {
+    tape.write(wav.header(recorder.sample_count(count)))
+    recorder.record(patterns, sound => {
+      tape.write(sound)
+      tape.pass_on(add)
+    })
+  })
 }
 
 fn Age.faults(self) -> Wear {

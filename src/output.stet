@@ -2,12 +2,14 @@
 import cores
 import file_changes { Writer }
 import io
-import ./wav
+
+// A file is written quickest in pieces of this size, each of which starts at a multiple of it.
+const piece_bytes = 256 * 1024
 
 // What's meant for a named pipe or a device is held until the cores pause.
 type Place = file(Writer) | stdout | held(List<u8>)
 
-pub type Output { place: Place, room_in_piece: Size = wav.piece_bytes }
+pub type Output { place: Place, room_in_piece: Size = piece_bytes }
 
 // Saves or prints as `io.save_or_print` does. Now and then, `fill` has to call `Output.pass_on`
 // with the function that it's given.
@@ -47,7 +49,7 @@ pub fn Output.write(edit self, bytes: [u8]) {
       while bytes.size - at >= @room_in_piece {
         writer.add(bytes[at..][..@room_in_piece])
         writer.flush()
-        (at, @room_in_piece) = (at + @room_in_piece, wav.piece_bytes)
+        (at, @room_in_piece) = (at + @room_in_piece, piece_bytes)
       }
 
       writer.add(bytes[at..])

@@ -32,35 +32,22 @@ const shapes: List<u8> = List.filled_by(4 * shape_size, at => {
 
 const bit_bytes = 2 * samples_per_bit
 const block_bytes = 2 * samples_per_block
-const leader_bytes = 2 * leader_samples
 
-// Passes `header` and then the whole tape to `emit`, as a WAV file has it. All pieces but the last
-// are `wav.piece_bytes` long.
-pub fn record<E>(header: [u8], patterns: [Pattern], emit: fn([u8]) fails E) {
-  require 1 <= patterns.size <= block.max_count, header.size <= wav.header_size
+// Passes the whole tape to `emit`, as a WAV file has it, a block at a time.
+pub fn record<E>(patterns: [Pattern], emit: fn([u8]) fails E) {
+  require 1 <= patterns.size <= block.max_count
 
-  var sound = List.filled(wav.piece_bytes + block_bytes + shape_size, u8(0))
-  sound[..header.size].copy_from(header)
-  var size = header.size + leader_bytes, signal = Signal {}
+  leader = [u8(0); 2 * leader_samples]
+  emit(leader)
+
   recording = block.recording_of(patterns)
+  var sound = [u8(0); block_bytes + shape_size], signal = Signal {}
   for i, saved in patterns {
-    frame = block.encode(Block { recording, number: i + 1, pattern: saved })
-    signal.write_frame(frame, edit sound[size..])
-    size += block_bytes
-    emit_full_piece(edit sound, edit size, emit)
+    signal.write_frame(block.encode(Block { recording, number: i + 1, pattern: saved }), edit sound)
+    emit(sound[..block_bytes])
   }
 
-  sound[size..][..leader_bytes].fill(0)
-  size += leader_bytes
-  emit_full_piece(edit sound, edit size, emit)
-  emit(sound[..size])
-}
-
-fn emit_full_piece<E>(edit sound: [u8], edit size: Int, emit: fn([u8]) fails E) {
-  if size < wav.piece_bytes { return }
-  emit(sound[..wav.piece_bytes])
-  size -= wav.piece_bytes
-  sound.copy_items(wav.piece_bytes, 0, size)
+  emit(leader)
 }
 
 // `shape` is that of the next bit, if it's a zero.

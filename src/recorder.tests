@@ -1,4 +1,4 @@
-import ./helpers { some_blocks, sound_of, tape_of }
+import ./helpers { some_blocks, tape_of }
 
 test "the signal flips at every bit boundary, in the middle of each one, and nowhere else" {
   blocks = some_blocks(3, seed: each(1, 2, 3))
@@ -15,14 +15,8 @@ test "the signal flips at every bit boundary, in the middle of each one, and now
   }
 }
 
-test "a long tape comes in whole pieces, with the signal carried from one to the next" {
-  // The last block of 21 spills over a piece, and so does just the leader after 73.
-  blocks = some_blocks(each(21, 73))
-  header = wav.header(sample_count(blocks.size))
-  var pieces = List<List<u8>>()
-  record(header, blocks.map(saved => saved.pattern), piece => pieces.push(copy piece))
-  expect pieces[..pieces.size - 1].all(piece => piece.size == wav.piece_bytes)
-
+test "matches a plain version, with the signal carried from one block to the next" {
+  blocks = some_blocks(21)
   var expected = List.filled(leader_samples, i16(0)), signal = i16(-level)
   for saved in blocks {
     frame = block.encode(saved)
@@ -35,11 +29,11 @@ test "a long tape comes in whole pieces, with the signal carried from one to the
   }
 
   expected.grow_by(leader_samples, 0)
-  expect pieces.flatten() == header + sound_of(expected)
+  expect tape_of(blocks) == expected
 }
 
 test "samples are little-endian" {
   var sound = List<u8>()
-  record([], [some_blocks(1)[0].pattern], piece => sound.extend(piece))
+  record([some_blocks(1)[0].pattern], piece => sound.extend(piece))
   expect sound[2 * (leader_samples + 19)..][..4] == [0x00, 0x20, 0x00, 0xe0]
 }

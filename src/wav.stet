@@ -7,11 +7,6 @@ pub const sample_rate = 44_100
 const unknown_size = u32(0xffff_ffff)
 const max_samples = (Int(unknown_size) - 37) / 2
 
-pub const header_size = 44
-
-// A file is written quickest in pieces of this size, each of which starts at a multiple of it.
-pub const piece_bytes = 256 * 1024
-
 // The count is none if it isn't known.
 pub fn header(sample_count: Size?) -> List<u8> {
   data_size = if sample_count is some(n) and n <= max_samples { u32(2 * n) } else { unknown_size }
