@@ -55,21 +55,34 @@ A tape is mono 16-bit PCM at 44,100 Hz, and carries 2,205 bits a second. Each pa
 
 The reader filters out hiss and any offset, and times the zero crossings to a fraction of a sample (src/crossings.stet). A clock locks on to a lead-in whose bits are 15 to 29 samples long, where 20 were recorded, and then corrects its phase and speed at every crossing (src/clock.stet). Lost blocks are worked out from the numbers that the good ones skip (src/tally.stet).
 
-On one core of a recent x86-64 server, an hour of tape (318 MB, 12,722 patterns) reads in 0.3 s and under 3 MB of memory, and ages in about 1 s.
+## Speed
+These are for an hour of tape (12,722 patterns, and 318 to 389 MB) in the page cache, on four shared cores of an x86-64 server with AVX-512. `slow/load.sh tmp/main` measures them.
+
+| Command | Time | Memory |
+|-|-|-|
+| `read`, clean or 20 years old | 0.05 s | 4.3 MB |
+| `read`, 45 years old with dropouts | 0.06 s | 4.4 MB |
+| `record` | 0.16 s | 4.4 MB |
+| `age` | 0.22 s | 4.4 MB |
+
+`record` and `age` mostly wait for the disk. A pipe is read on one core, in about 0.25 s and 2.5 MB, and `STET_CORES=1` keeps any command to one.
+
+Each crossing's meaning depends on the one before, but the clock soon forgets how it started. So it runs in 16 lanes of a vector (src/lanes.stet), and a file is read in sections on up to eight cores (src/sections.stet). Each lane or section starts from a guess, and its result is used only from where its state equals the true one. A bad guess costs time, and changes no answer.
 
 ## What's proved, and what's tested
 Proved:
 - A block's 64 bytes decode to just what was put in them. They're accepted only if their CRC-32 is right, and a change to any one byte of a good block is always caught.
-- A block's body never has nine zero bits in a row.
+- A block's body, as the framing defines it, never has nine zero bits in a row. That the recorder puts those bits on the tape is only tested.
 - Each good block is either passed as next in order, along with exactly the numbers that were skipped before it, or counted as a stray. The numbers that are left at the end are exactly those after the last block passed. A tape with a block missing, or with none, isn't called perfect. Printing all this is only tested.
-- No input makes the block decoder or the framer panic.
-- Turning samples into blocks never allocates memory. Reading the file and printing do, so the whole program's memory is only tested.
+- No input makes the block decoder panic. Nor does the framer, as long as the reader empties it in time, which is checked on every call.
+- Turning samples into blocks never allocates memory. Reading the file, holding a section's blocks and printing do, so the whole program's memory is only tested.
 
 Only tested:
 - Tapes that are clean or up to 20 years old give back exactly what was saved, up to a full tape.
 - Inverting a tape changes nothing, even a ruined one.
 - After silence, noise, a stray tone, a cut or a splice, reading resumes at the next good block.
 - Heavy wear gives no wrong pattern. That rests on the CRC-32, which random damage passes about once in four billion tries, and which doesn't stop forgery.
-- The filter agrees with a plain version. The wear model, the text format and the WAV files are as described here.
-- An hour reads in seconds, and five hours in the same memory as a minute.
+- The filter, the clock's lanes, the framer, the recorder, the wear and the printed text each agree with a plain version, and reading in sections agrees with reading in order. Tapes and readings are byte for byte what they were before the program was tuned.
+- The wear model, the text format and the WAV files are as described here.
+- An hour reads in seconds. Five hours from a pipe, or an hour from a file, take at most 1 MB more memory than a minute does.
 - An output file is replaced whole or not at all, even if the power fails, and never if it's the named input.
