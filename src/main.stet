@@ -1,4 +1,4 @@
-// The command line. Only this module opens files.
+// The command line. Only this module, wav and output touch files.
 import cli
 import cores
 import io
