@@ -4,7 +4,7 @@
 - **How mild is "mildly worn"?** Taken as up to 20 years in the wear model: 5% wow, 20% hiss and 10% stretch together, with no dropouts. There's no error correction, so a dropout costs the block that it lands on.
 - **Is "exactly what was saved" the patterns or the text file?** Taken as the patterns. They come back in one standard layout, and a file in that layout comes back byte for byte.
 - **Can a tape hold several recordings?** Taken as no. The first good block says which recording is being read. Blocks of any other are counted and reported, but not given back.
-- **How fixed is "a small fixed amount of memory"?** Taken as a bound that doesn't depend on the tape's length, and rule 6 as holding to within 1 MB. A file is read on several cores, for speed, and a long one has about half a megabyte more in hand than a minute does.
+- **How fixed is "a small fixed amount of memory"?** Taken as buffers whose size doesn't depend on the tape's length. There's a set for each core, up to eight, so a file takes more than a pipe does. The peak varies from run to run with how the cores take turns, so rule 6 is measured to within a quarter of a megabyte.
 
 ## Rules that must always hold
 1. A clean or mildly worn tape gives back exactly the patterns that I saved, in order.
@@ -26,3 +26,4 @@
 - `--wow`, `--hiss` and `--stretch` replace that part of `--years`. The limits are 200 years, 50% wow, 400% hiss, 100% stretch and 6,000 dropouts a minute.
 - A worn tape is padded with a little blank tape, so that wow never cuts off its end. Sound that's too loud clips.
 - From a pipe, `read` gives back blocks and reports losses up to 12 seconds of tape late, and `age` writes about 12 seconds behind its input.
+- `read` uses several cores only if the tape is in a file, and the patterns go to a file or to standard output. With a named pipe or a device as `-o`, it reads as it would from a pipe.

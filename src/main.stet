@@ -5,11 +5,11 @@ import io
 import system
 import ./block { Block }
 import ./notation
-import ./output
+import ./output { Output }
 import ./pattern { Pattern }
 import ./reader { Reader }
 import ./recorder
-import ./sections { Joiner }
+import ./sections { Joiner, Shelf }
 import ./survey
 import ./tally { Gap, Tally }
 import ./wav
@@ -119,6 +119,9 @@ const cut_short = "the file ends before its header says that it should"
 // With fewer, the cores wait for each other too often. More only take more memory.
 const runs_per_batch = 16
 
+// What's worn is passed on after this much of a file.
+const part_samples = 1 << 20
+
 fn age(input: Path?, out: Path?, faults: Wear, seed: Int) {
   refuse_to_overwrite(input, out)
   var tape = wav.open(input)
@@ -127,9 +130,9 @@ fn age(input: Path?, out: Path?, faults: Wear, seed: Int) {
     worn.write(wav.header(tape.sample_count.map(count => ager.faults.worn_size(count))))
     is_whole = if tape.stored() is some(stored) {
       // A file is read straight to where it's needed.
-      for part in sections.cut(stored.sample_count, 1 << 20) {
+      for from in 0..stored.sample_count by part_samples {
         ager.feed_until(
-          part.to,
+          min(from + part_samples, stored.sample_count),
           (at, edit room) => stored.load(at, edit room),
           sound => worn.write(sound),
         )
@@ -156,68 +159,85 @@ fn report_lost(gap: Gap?) {
   io.print_error(if first == last { "lost block {first}" } else { "lost blocks {first} to {last}" })
 }
 
-fn give_back<E>(good: Block, edit tally: Tally, add: fn([u8]) fails E) {
+fn give_back(good: Block, edit tally: Tally, edit text: Output) {
   :next(lost_before) = tally.admit(good) else return
   report_lost(lost_before)
-  if tally.recovered > 1 { add("\n") }
+  if tally.recovered > 1 { text.write("\n") }
   var page = [u8(0); notation.page_size]
   size = notation.write(good.pattern, edit page)
-  add(page[..size])
+  text.write(page[..size])
 }
 
-fn end_reading(tally: Tally, is_whole: Bool) {
-  if not is_whole { io.print_error(cut_short) }
-
-  // Failing keeps an empty file from replacing an earlier reading.
-  if tally.recovered == 0 { fail NothingReadable {} }
-}
-
-fn read_in_order(edit tape: wav.Source, out: Path?) -> Tally {
-  var reader = Reader(), tally = Tally()
-  io.save_or_print(out, add => {
-    is_whole = tape.play(sound => reader.feed(sound, good => give_back(good, edit tally, add)))
-    reader.flush(good => give_back(good, edit tally, add))
-    end_reading(tally, is_whole)
+// Returns false if the tape was cut short.
+fn read_in_order(
+  edit tape: wav.Source,
+  edit tally: Tally,
+  edit text: Output,
+  add: fn([u8]) fails io.Error,
+) -> Bool {
+  var reader = Reader()
+  is_whole = tape.play(sound => {
+    reader.feed(sound, good => give_back(good, edit tally, edit text))
+    text.flush()
+    text.pass_on(add)
   })
 
-  tally
+  reader.flush(good => give_back(good, edit tally, edit text))
+  is_whole
 }
 
 type Progress { joiner: Joiner, tally: Tally }
 
-fn read_on_cores(tape: wav.Stored, out: Path?) -> Tally {
+fn read_on_cores(tape: wav.Stored, edit tally: Tally, edit text: Output) {
   cores.at_most(sections.max_cores)
-  var done = Progress { joiner: Joiner(), tally: Tally() }
-  output.save_or_print(out, (edit patterns, add) => {
-    patterns.fold(
-      add,
-      sections.cut(tape.sample_count, sections.best_size(tape.sample_count)),
+  size = sections.best_size(tape.sample_count)
+  var done = Progress { joiner: Joiner(), tally }
+  with Shelf = sections.Slots(cores.count()) {
+    text.fold(
+      tape.sample_count.ceil_div(size),
       edit done,
-      work: section => sections.read_ahead(section, (at, edit sound) => tape.load(at, edit sound)),
-      write: (edit progress, take reading, edit text) => {
-        for good in progress.joiner.join(reading, (at, edit sound) => tape.load(at, edit sound)) {
-          give_back(good, edit progress.tally, bytes => text.write(bytes))
-        }
+      work: index => {
+        section = sections.nth(index, size, tape.sample_count)
+        ahead = sections.read_ahead(section, (at, edit sound) => tape.load(at, edit sound))
+        Shelf.put(index, ahead)
       },
+      write: (edit progress, index, edit output) => progress.joiner.join(
+        Shelf.take_out(index),
+        (at, edit sound) => tape.load(at, edit sound),
+        good => give_back(good, edit progress.tally, edit output),
+      ),
     )
+  }
 
-    end_reading(done.tally, tape.is_whole)
+  tally = done.tally
+}
+
+fn give_back_all(edit tape: wav.Source, out: Path?) -> Tally {
+  var tally = Tally()
+  output.save_or_print(out, (edit text, add) => {
+    is_whole = if tape.stored() is some(stored)
+        and stored.sample_count > sections.min_size
+        and not text.is_held() {
+      read_on_cores(stored, edit tally, edit text)
+      stored.is_whole
+    } else {
+      read_in_order(edit tape, edit tally, edit text, add)
+    }
+
+    if not is_whole { io.print_error(cut_short) }
+
+    // Failing keeps an empty file from replacing an earlier reading.
+    if tally.recovered == 0 { fail NothingReadable {} }
   })
 
-  done.tally
+  tally
 }
 
 // Returns the exit code, which is 0 only if every block came back.
 fn read(input: Path?, out: Path?) -> u8 {
   refuse_to_overwrite(input, out)
   var tape = wav.open(input)
-  tally = {
-    if tape.stored() is some(stored) and stored.sample_count > sections.min_size {
-      read_on_cores(stored, out)
-    } else {
-      read_in_order(edit tape, out)
-    }
-  } catch NothingReadable(_) {
+  tally = give_back_all(edit tape, out) catch NothingReadable(_) {
     io.print_error("no block could be read: the tape is blank, or all of its blocks are lost")
     return 1
   }

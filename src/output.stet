@@ -69,24 +69,52 @@ pub fn Output.pass_on(edit self, add: fn([u8]) fails io.Error) {
   }
 }
 
-type Progress<S> { state: S, output: Output }
-
-// Runs `work` on each job, on all cores, and passes the results in order to `write`.
-pub inline fn Output.fold<J, R: Copy + Owned, S: Copy + Owned, E: Copy>(
-  edit self,
-  add: fn([u8]) fails io.Error,
-  jobs: [J],
-  edit state: S,
-  work: concurrent fn(J) -> R fails E | io.Error,
-  write: concurrent fn(edit S, take R, edit Output) fails E | io.Error,
-) {
-  for batch in jobs.chunks(if @place is :held(_) { 16 } else { max(jobs.size, 1) }) {
-    start = Progress { state, output: replace(edit self, Output { place: :held([]) }) }
-    done = cores.fold(batch, :in_order, start, work, (edit so_far, take result) => {
-      write(edit so_far.state, result, edit so_far.output)
-    })
-
-    (state, self) = (done.state, take done.output)
-    @pass_on(add)
+// Empties the buffers, so that they don't grow. `pass_on` reports any printing that was lost.
+pub fn Output.flush(edit self) {
+  match edit @place {
+    :file(writer) => writer.flush()
+    :stdout => _ = Stdout.flush()
+    :held(_) => {}
   }
+}
+
+// Whether all that's written stays in memory until `pass_on`, which `fold` can't call.
+pub fn Output.is_held(self) -> Bool { @place is :held(_) }
+
+type Progress<S> { state: S, output: Output }
+type Jobs { next: Size, end: Size }
+
+fn Jobs.take_next(edit self) -> Size? {
+  if @next == @end { return none }
+  @next += 1
+  @next - 1
+}
+
+// Runs `work` on each number below `count`, on all cores, and then `write` on each in order. The
+// memory that it takes doesn't depend on the count.
+pub inline fn Output.fold<S: Copy + Owned, E: Copy>(
+  edit self,
+  count: Size,
+  edit state: S,
+  work: concurrent fn(Size) fails E | io.Error,
+  write: concurrent fn(edit S, Size, edit Output) fails E | io.Error,
+) {
+  require not @is_held()
+
+  (done, _) = cores.fold_stream(
+    Jobs { next: 0, end: count },
+    Jobs.take_next,
+    :in_order,
+    Progress { state, output: replace(edit self, Output { place: :held([]) }) },
+    (take job) => {
+      work(job)
+      job
+    },
+    (edit so_far, take job) => {
+      write(edit so_far.state, job, edit so_far.output)
+      so_far.output.flush()
+    },
+  )
+
+  (state, self) = (done.state, take done.output)
 }

@@ -6,11 +6,14 @@ import ./wear { Wear }
 fn read_in_sections(tape: [i16], size: Size) -> (List<Block>, Int) {
   sound = sound_of(tape)
   var joiner = Joiner(), blocks = List<Block>(), wrong_guesses = 0
-  for section in cut(tape.size, size) {
+  for index in 0..tape.size.ceil_div(size) {
+    section = nth(index, size, tape.size)
     ahead = read_ahead(section, (at, edit piece) => piece.copy_from(sound[2 * at..][..piece.size]))
-    if joiner.bookmark is some(known) and known != ahead.before { wrong_guesses += 1 }
-    blocks.append(
-      joiner.join(ahead, (at, edit piece) => piece.copy_from(sound[2 * at..][..piece.size]))
+    if joiner.bookmark != ahead.before { wrong_guesses += 1 }
+    joiner.join(
+      ahead,
+      (at, edit piece) => piece.copy_from(sound[2 * at..][..piece.size]),
+      good => blocks.push(good),
     )
   }
 
@@ -37,6 +40,12 @@ test "a section whose reader guessed wrong is read again" {
   tape = clean[..16_890] + List.filled(70_000, i16(0)) + clean[16_890..]
   (blocks, wrong_guesses) = read_in_sections(tape, each(20_000, 43_445))
   expect blocks == saved and wrong_guesses > 0
+}
+
+test "a section with more blocks than it has room for loses none" {
+  saved = some_blocks(each(max_blocks, max_blocks + 1))
+  tape = tape_of(saved)
+  expect read_in_sections(tape, tape.size) == (saved, 0)
 }
 
 test "a reader that resumes from a bookmark reads on as the first would have" (at: u16, seed: u32) {
