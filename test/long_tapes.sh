@@ -1,73 +1,111 @@
 # Sends long tapes through the built program, $PROGRAM, in pipes and files, and checks the reader's
-# time and memory. optimized.sh runs it.
+# time and memory. optimized.sh runs it. It needs Linux's /proc, and 1.7 GB of temporary files.
 set -e
 set -u
 
-if ! env time -f %M true 2> /dev/null; then
-  echo "GNU time isn't installed" > "$SKIP_FILE"
-  exit 0
-fi
+here=$(dirname "$0")
+minute=212 hour=12722 full=65535  # in patterns
+milliseconds_an_hour=2000
+max_kilobytes=6144
+spare_kilobytes=256
+kilobytes_a_core=480  # for the buffers of each core after the first
 
-# Prints this many different patterns, in the standard layout.
-patterns() {
-  awk -v count="$1" 'BEGIN {
-    split("kick snare clap rim tom hat open crash", voices)
-    for (n = 1; n <= count; n++) {
-      if (n > 1) print ""
-      printf "pattern Take %d\ntempo %d\nswing %d\n", n, 30 + n % 271, 50 + n % 26
-      for (v = 1; v <= 8; v++) {
-        steps = "x"
-        for (s = 0; s < n % 16; s++) steps = steps substr("..oxX", 1 + int(rand() * 5), 1)
-        printf "%-6s%s\n", voices[v], steps
-      }
-    }
-  }'
+fail() {
+  echo "$1" >&2
+  exit 1
 }
 
-# Records this many patterns, ages them by 20 years and reads them back. Sets the reader's
-# `seconds` of processor time and its peak `kilobytes`.
-round_trip() {
-  patterns "$1" > saved
-  "$PROGRAM" record saved -o - \
-    | "$PROGRAM" age - -o - --years 20 --invert \
-    | env time -o usage -f '%U %M' "$PROGRAM" read - > found 2> report
-  cmp saved found
-  [ "$(cat report)" = "recovered $1 of $1, lost 0" ]
-  read -r seconds kilobytes < usage
-  echo "$1 patterns: read in $seconds s and $kilobytes KB"
-}
-
-# Records this many patterns to a file, which is read on several cores. Sets `kilobytes` to the
-# least of three peaks, since they vary with how the cores take turns.
-from_file() {
-  patterns "$1" > saved
-  "$PROGRAM" record saved -o tape.wav
-  for _ in 1 2 3; do
-    env time -a -o "peaks$1" -f %M "$PROGRAM" read tape.wav > found 2> report
-    cmp saved found
+# Starts the reader, by the function $1, and waits until it has written `found`. Its last report
+# then blocks on a full pipe, so that /proc can give its exact peak `kilobytes`, and its
+# `milliseconds` of processor time. `elapsed` is the time by the clock.
+measure() {
+  rm -f found reports
+  mkfifo reports
+  exec 3<> reports
+  dd if=/dev/zero of=reports bs=4096 oflag=nonblock 2> /dev/null || true
+  start=$(date +%s%N)
+  $1
+  reader=$!
+  tries=0
+  until cmp -s saved found; do
+    tries=$((tries + 1))
+    [ $tries -lt 1200 ] || { kill $reader; fail "$1: the patterns didn't come back"; }
+    sleep 0.05
   done
-  kilobytes=$(sort -n "peaks$1" | head -n 1)
-  echo "$1 patterns: read from a file in $kilobytes KB"
-  rm tape.wav
+
+  elapsed=$((($(date +%s%N) - start) / 1000000))
+  kilobytes=$(awk '/^VmHWM:/ { print $2 }' /proc/$reader/status)
+  milliseconds=$(awk -v hz="$(getconf CLK_TCK)" '{ print int(($14 + $15) * 1000 / hz) }' \
+    /proc/$reader/stat)
+  [ "$kilobytes" -gt 0 ] || fail "$1: the reader couldn't be measured"
+  exec 4< reports 3>&-
+  report=$(tr -d '\0' <&4)
+  exec 4<&-
+  wait $reader
+  wait
+  [ "$report" = "recovered $count of $count, lost 0" ] || fail "$1: $report"
 }
 
-round_trip 212  # a minute
-minute_kilobytes=$kilobytes
+from_a_pipe() {
+  "$PROGRAM" record saved -o - 3>&- \
+    | "$PROGRAM" age - -o - --years 20 --invert 3>&- \
+    | STET_CORES=$cores "$PROGRAM" read - > found 2>&3 &
+}
 
-round_trip 12722  # an hour
-[ "${seconds%.*}" -lt 2 ]
-[ "$kilobytes" -le $((minute_kilobytes + 1024)) ]
+from_a_file() { STET_CORES=$cores "$PROGRAM" read tape.wav > found 2>&3 & }
+from_a_file_to_a_file() { STET_CORES=$cores "$PROGRAM" read tape.wav -o found 2>&3 & }
 
-round_trip 65535  # a full tape, of over five hours
-[ "$kilobytes" -le $((minute_kilobytes + 1024)) ]
+from_a_file_to_a_named_pipe() {
+  rm -f pipe
+  mkfifo pipe
+  cat pipe > found 3>&- &
+  STET_CORES=$cores "$PROGRAM" read tape.wav -o pipe 2>&3 &
+}
 
-from_file 212
-minute_kilobytes=$kilobytes
-from_file 12722
-[ "$kilobytes" -le $((minute_kilobytes + 1024)) ]
+# Prints the middle one of the runs' figures in this column.
+median() { cut -d ' ' -f "$1" runs | sort -n | sed -n "$(($(wc -l < runs) / 2 + 1))p"; }
+
+# Checks one way of reading, on this many cores, and keeps its peak in a file. Several cores get
+# five runs, since those vary with how the cores take turns.
+check() {
+  way=$1 cores=$2
+  for _ in $(seq $((cores == 1 ? 1 : 5))); do
+    measure "$way"
+    echo "$kilobytes $milliseconds $elapsed"
+  done > runs
+  peak=$(median 1)
+  echo "$peak" > "$way.$cores.$count"
+  echo "$count patterns, $way, $cores cores: $(median 2) ms of processor time, and $peak KB"
+
+  [ "$(median 2)" -lt $max_milliseconds ] || fail "that's too slow"
+  [ "$peak" -le $max_kilobytes ] || fail "that isn't a small amount of memory"
+
+  # On a busy machine a minute is over before every core has joined in, so it's taken on one.
+  allowed=$(($(cat "$way.1.$minute") + spare_kilobytes + (cores - 1) * kilobytes_a_core))
+  [ "$peak" -le $allowed ] || fail "a minute takes less"
+  if [ $count = $full ]; then
+    [ "$peak" -le $(($(cat "$way.$cores.$hour") + spare_kilobytes)) ] || fail "an hour takes less"
+  fi
+}
+
+for count in $minute $hour $full; do
+  awk -v count=$count -f "$here/patterns.awk" > saved
+  "$PROGRAM" record saved -o tape.wav
+  max_milliseconds=$((milliseconds_an_hour * (count > hour ? count : hour) / hour))
+  check from_a_pipe 1
+  check from_a_file 1
+  check from_a_file 4
+  [ "$(median 3)" -lt $max_milliseconds ] || fail "it took $(median 3) ms by the clock"
+  for way in from_a_file_to_a_file from_a_file_to_a_named_pipe; do
+    check $way 1
+    check $way 4
+  done
+  rm tape.wav
+done
 
 code=0
-patterns 65536 | "$PROGRAM" record - -o too_long.wav 2> report || code=$?
+awk -v count=$((full + 1)) -f "$here/patterns.awk" \
+  | "$PROGRAM" record - -o too_long.wav 2> report || code=$?
 [ "$code" = 2 ]
 grep -q 'not 65,536' report
 [ ! -e too_long.wav ]
