@@ -33,18 +33,63 @@ const shapes: List<u8> = List.filled_by(4 * shape_size, at => {
 const bit_bytes = 2 * samples_per_bit
 const block_bytes = 2 * samples_per_block
 
+spec fn sample_at(sound: [u8], at: Int) -> Int {
+  require 0 <= at, 2 * at + 2 <= sound.size
+
+  Int(sound[2 * at])
+    + 256 * Int(sound[2 * at + 1])
+    - if sound[2 * at + 1] >= 128 { 65_536 } else { 0 }
+}
+
+// The code, for claims. A bit has one level throughout if it's a zero, and flips halfway if not.
+spec fn is_bit(sound: [u8], position: Int, bit: Bool, starts_high: Bool) -> Bool {
+  0 <= position and bit_bytes * (position + 1) <= sound.size and every k in 0..samples_per_bit {
+    sample_at(sound, samples_per_bit * position + k)
+      == if starts_high != (bit and k >= half_bit) { level } else { -level }
+  }
+}
+
+// Each bit starts with a flip, so after a one, which flipped twice, the next starts as it did.
+spec fn starts_high(frame: Frame, position: Int, first_is_high: Bool) -> Bool {
+  require position <= framing.bits_per_block
+
+  if position <= 0 { return first_is_high }
+  starts_high(frame, position - 1, first_is_high) == framing.bit_at(frame, position - 1)
+}
+
+// The sound begins with this many of the frame's bits, as `framing.bit_at` gives them.
+spec fn has_bits(sound: [u8], frame: Frame, count: Int, first_is_high: Bool) -> Bool {
+  0 <= count <= framing.bits_per_block and every position in 0..count {
+    is_bit(
+      sound,
+      position,
+      framing.bit_at(frame, position),
+      starts_high(frame, position, first_is_high),
+    )
+  }
+}
+
 // Passes the whole tape to `emit`, as a WAV file has it, a block at a time.
 pub fn record<E>(patterns: [Pattern], emit: fn([u8]) fails E) {
   require 1 <= patterns.size <= block.max_count
+
+  // Each pattern is recorded once, in order, with its number from 1 and the count of them all.
+  claim before Signal.record_block(_, saved, _, _) {
+    saved.number == Signal.record_block.calls.size + 1
+      and saved.recording == block.recording_of(patterns)
+      and saved.recording.count == patterns.size
+      and saved.pattern == patterns[saved.number - 1]
+  }
+
+  claim if succeeds { Signal.record_block.calls.size == patterns.size }
 
   leader = [u8(0); 2 * leader_samples]
   emit(leader)
 
   recording = block.recording_of(patterns)
-  var sound = [u8(0); block_bytes + shape_size], signal = Signal {}
+  var room = [u8(0); block_bytes + shape_size], signal = Signal {}
   for i, saved in patterns {
-    signal.write_frame(block.encode(Block { recording, number: i + 1, pattern: saved }), edit sound)
-    emit(sound[..block_bytes])
+    signal.record_block(Block { recording, number: i + 1, pattern: saved }, edit room, emit)
   }
 
   emit(leader)
@@ -53,20 +98,59 @@ pub fn record<E>(patterns: [Pattern], emit: fn([u8]) fails E) {
 // `shape` is that of the next bit, if it's a zero.
 type Signal { shape: u8 where it == 0 or it == 2 = 0 }
 
-// Writes the bits that `framing.bit_at` gives.
+spec fn Signal.is_high(self) -> Bool { @shape == 0 }
+
+fn Signal.record_block<E>(edit self, saved: Block, edit room: [u8], emit: fn([u8]) fails E) {
+  require room.size >= block_bytes + shape_size
+
+  // What goes on the tape is all of the block's bits, and they carry on from the block before.
+  claim before pass_on(sound, _) {
+    sound.size == block_bytes
+      and has_bits(sound, block.encode(saved), framing.bits_per_block, (old self).is_high())
+  }
+
+  claim pass_on.calls.size == 1
+  claim @is_high() == starts_high(block.encode(saved), framing.bits_per_block, (old self).is_high())
+
+  @write_frame(block.encode(saved), edit room)
+  pass_on(room[..block_bytes], emit)
+}
+
+// A claim can name this function's calls, as it can't a closure's.
+fn pass_on<E>(sound: [u8], emit: fn([u8]) fails E) { emit(sound) }
+
 simd fn Signal.write_frame(edit self, frame: Frame, edit sound: [u8]) {
   require sound.size >= block_bytes + shape_size
+  claim has_bits(sound, frame, framing.bits_per_block, (old self).is_high())
+  claim @is_high() == starts_high(frame, framing.bits_per_block, (old self).is_high())
 
+  spec first = @is_high()
   var signal = copy self
-  for at in 0..framing.lead_in_bits { signal.write_bit(0, at, edit sound) }
+  for at in 0..framing.lead_in_bits {
+    invariant has_bits(sound, frame, at, first)
+      and signal.is_high() == starts_high(frame, at, first)
+
+    signal.write_bit(0, at, edit sound)
+  }
+
   for i, byte in frame {
+    invariant has_bits(sound, frame, framing.lead_in_bits + 9 * i, first)
+    invariant signal.is_high() == starts_high(frame, framing.lead_in_bits + 9 * i, first)
+
     start = framing.lead_in_bits + 9 * i
     for k in 0..9 {
+      invariant has_bits(sound, frame, start + k, first)
+      invariant signal.is_high() == starts_high(frame, start + k, first)
+
+      prove framing.bit_at(frame, start + k) == framing.byte_bit(byte, k)
       signal.write_bit(u8(framing.byte_bit(byte, k)), start + k, edit sound)
     }
   }
 
   for at in framing.bits_per_block - framing.tail_bits..framing.bits_per_block {
+    invariant has_bits(sound, frame, at, first)
+      and signal.is_high() == starts_high(frame, at, first)
+
     signal.write_bit(0, at, edit sound)
   }
 
@@ -75,6 +159,9 @@ simd fn Signal.write_frame(edit self, frame: Frame, edit sound: [u8]) {
 
 inline fn Signal.write_bit(edit self, bit: u8, position: Size, edit sound: [u8]) {
   require bit <= 1
+  claim is_bit(sound, position, bit == 1, (old self).is_high())
+  claim every at in 0..bit_bytes * position { sound[at] == (old sound)[at] }
+  claim @is_high() == ((old self).is_high() == (bit == 1))
 
   shape = shapes[shape_size * Int(@shape + bit)..][..shape_size]
   sound[bit_bytes * position..][..shape_size].copy_from(shape)
