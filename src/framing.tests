@@ -1,6 +1,6 @@
 import random
 
-fn bits_of(frame: Frame) -> List<Bool> { List.filled_by(bits_per_block, at => bit_at(frame, at)) }
+fn tape_bits(frame: Frame) -> List<Bool> { List.filled_by(bits_per_block, at => bit_at(frame, at)) }
 
 // The plain version takes a bit at a time.
 fn plain_frames(bits: [Bool]) -> List<Frame> {
@@ -27,7 +27,7 @@ fn plain_frames(bits: [Bool]) -> List<Frame> {
 
 // Pushes the bits in random runs, and looks for frames at random times. Checks them against the
 // plain version's.
-fn frames_in(bits: [Bool], seed: Int = 1) -> List<Frame> {
+fn deframed(bits: [Bool], seed: Int = 1) -> List<Frame> {
   var deframer = Deframer(), frames = List<Frame>(), rng = random.new(seed), at = 0
   while at < bits.size {
     run = bits[at..].first_items(rng.between(0, 32))
@@ -49,30 +49,30 @@ test "the bits, worked by hand" {
   var frame = [u8(0); 64]
   frame[0] = 0b0000_0110
   frame[63] = 0b1000_0001
-  digits = bits_of(frame).map(bit => if bit { "1" } else { "0" }).join("")
+  digits = tape_bits(frame).map(bit => if bit { "1" } else { "0" }).join("")
   expect digits == "0".repeat(44) + "101100000" + "100000000".repeat(62) + "110000001" + "0000"
 }
 
 test "frames come out as they went in" (frames: List<Frame>) {
-  expect frames_in(frames.flat_map(frame => bits_of(frame))) == frames
+  expect deframed(frames.flat_map(frame => tape_bits(frame))) == frames
 }
 
 test "a frame is found whatever came before it" (junk: List<Bool>, frame: Frame) {
-  expect frames_in(junk + bits_of(frame)).last() == frame
+  expect deframed(junk + tape_bits(frame)).last() == frame
 }
 
 test "a frame that's cut short anywhere doesn't swallow the next" {
-  first = bits_of([each(u8(0), 0xff, 0xa5); 64])
+  first = tape_bits([each(u8(0), 0xff, 0xa5); 64])
   next = [u8(0x3c); 64]
   for size in 0..first.size {
-    expect frames_in(first[..size] + bits_of(next)).last() == next
+    expect deframed(first[..size] + tape_bits(next)).last() == next
   }
 }
 
 test "a frame with a missing start bit is dropped" {
-  var bits = bits_of([0xff; 64])
+  var bits = tape_bits([0xff; 64])
   bits[lead_in_bits + 9 * 30] = false
-  expect frames_in(bits).is_empty()
+  expect deframed(bits).is_empty()
 }
 
 test "matches the plain version on short lead-ins, and on cut and damaged frames" (seed: u32) {
@@ -80,12 +80,12 @@ test "matches the plain version on short lead-ins, and on cut and damaged frames
   for _ in 0..20 {
     var frame = [u8(0); 64]
     for edit byte in frame { byte = [u8(0), 0xff, u8.wrap(rng.next())][rng.below(3)] }
-    var body = copy bits_of(frame)[lead_in_bits..][..576]
+    var body = copy tape_bits(frame)[lead_in_bits..][..576]
     if rng.below(4) == 0 { body.truncate(rng.below(576)) }
     if rng.below(4) == 0 and body.size > 0 { body[rng.below(body.size)] = false }
     bits.grow_by([0, 3, 4, 11, 12, 13, 200][rng.below(7)], false)
     bits.append(body)
   }
 
-  _ = frames_in(bits, seed)
+  _ = deframed(bits, seed)
 }
