@@ -1,10 +1,11 @@
-// Turns the times of zero crossings into bits. It never sees which way the signal crossed.
+// Turns the gaps between zero crossings into bits. It never sees which way the signal crossed.
 //
 // A lead-in sets the clock going. From then on, each crossing is taken for whichever is nearer, a
 // bit's boundary or its middle, and how early or late it came corrects the clock's phase and speed.
 part lanes
 
-import ./crossings { ticks_per_sample }
+import ./crossings { Gap, longest_gap, ticks_per_sample }
+import ./framing { Bits, Deframer }
 
 // This many evenly spaced crossings are a lead-in. Data never has so many zeros in a row.
 const lock_intervals = 16
@@ -29,83 +30,97 @@ const max_strain = 16
 // A clock that has read this many zeros in a row is reading a lead-in.
 const settled_zeros = lock_intervals * 3 / 4
 
-// The latest run of evenly spaced crossings.
-type Tone { start: Int = 0, last: Int = 0, intervals: Int = 0 }
+// The latest run of evenly spaced crossings. The span is from its first to its last.
+type Tone { span: Int = 0, intervals: Int where 0 <= it < lock_intervals = 0 }
+  where 0 <= span <= intervals * longest_gap
 
-// Returns the mean interval each time that the run gets long enough for a lead-in.
-fn Tone.extend(edit self, time: Int) -> Int? {
-  span = @last - @start
-  is_within_a_quarter_of_the_mean = 4 * ((time - @last) * @intervals - span).abs() <= span
-  if not is_within_a_quarter_of_the_mean { (@start, @intervals) = (@last, 0) }
-  @last = time
-  @intervals += 1
-  if @intervals < lock_intervals { return none }
-
-  mean = (time - @start) / lock_intervals
-  (@start, @intervals) = (time, 0)
-  mean
+// Also returns the mean interval, each time that the run gets long enough for a lead-in.
+inline fn Tone.extended(self, gap: Gap) -> (Tone, Int?) {
+  is_within_a_quarter_of_the_mean = 4 * (Int(gap) * @intervals - @span).abs() <= @span
+  if not is_within_a_quarter_of_the_mean { return (Tone { span: gap, intervals: 1 }, none) }
+  if @intervals + 1 == lock_intervals { return (Tone {}, (@span + gap) / lock_intervals) }
+  (Tone { span: @span + gap, intervals: @intervals + 1 }, none)
 }
 
 // Where the clock believes that the current bit is, and what it has seen of it.
 type Lock {
-  boundary: Int,
-  period: Int,
+  // How far the last crossing was after the bit's start.
+  offset: Int where -max_period <= it <= max_period = 0,
+  period: Int where min_period <= it <= max_period,
   // These count crossings as odd or even, so hiss that crosses and comes back cancels out.
   flipped_at_boundary: Bool = true,
   flipped_in_middle: Bool = false,
-  clean_zeros: Int = 0,  // Zeros in a row with a good boundary, up to `settled_zeros`.
-  strain: Int = 0,
+  // Zeros in a row with a good boundary, up to `settled_zeros`.
+  clean_zeros: Int where 0 <= it <= settled_zeros = 0,
+  strain: Int where 0 <= it <= max_strain = 0,
 }
 
-// Emits the bits that ended before this crossing. Returns false if the lock is lost.
-fn Lock.follow<E>(edit self, time: Int, emit: fn(Bool) fails E) -> Bool {
-  while 4 * (time - @boundary) >= 3 * @period {
-    emit(@flipped_in_middle)
-    @next_bit()
-    if @strain > max_strain { return false }
+// Returns the lock, unless it's lost, and the bits that ended before this crossing.
+inline fn Lock.followed(self, gap: Gap) -> (Lock?, Bits) {
+  var lock = copy self, offset = @offset + gap, bits = Bits { value: 0, count: 0 }
+  if 4 * offset >= 3 * @period {
+    // Any bits after the first had no crossing at all, so they're zeros whose boundary was missed.
+    var strain = if @flipped_at_boundary { max(@strain - 1, 0) } else { @strain + strain_of_a_miss }
+    var count = 1
+    offset -= @period
+    while strain <= max_strain and 4 * offset >= 3 * @period {
+      (strain, count, offset) = (strain + strain_of_a_miss, count + 1, offset - @period)
+    }
+
+    bits = Bits { value: u32(@flipped_in_middle), count }
+    if strain > max_strain { return (none, bits) }
+    is_clean_zero = @flipped_at_boundary and not @flipped_in_middle and count == 1
+    clean_zeros = if is_clean_zero { min(@clean_zeros + 1, settled_zeros) } else { 0 }
+    lock = Lock { period: @period, flipped_at_boundary: false, clean_zeros, strain }
   }
 
-  offset = time - @boundary
   is_middle = 4 * offset >= @period
-  @flipped_in_middle = @flipped_in_middle != is_middle
-  @flipped_at_boundary = @flipped_at_boundary == is_middle
+  lock.flipped_in_middle = lock.flipped_in_middle != is_middle
+  lock.flipped_at_boundary = lock.flipped_at_boundary == is_middle
 
-  error = offset - Int(is_middle) * (@period / 2)
-  @boundary += error / phase_damping
-  @period += error / period_damping
-  min_period <= @period <= max_period
-}
-
-fn Lock.next_bit(edit self) {
-  @strain = if @flipped_at_boundary { max(@strain - 1, 0) } else { @strain + strain_of_a_miss }
-  is_clean_zero = @flipped_at_boundary and not @flipped_in_middle
-  @clean_zeros = if is_clean_zero { min(@clean_zeros + 1, settled_zeros) } else { 0 }
-  @boundary += @period
-  @flipped_at_boundary = false
-  @flipped_in_middle = false
+  error = offset - if is_middle { @period / 2 } else { 0 }
+  period = @period + error / period_damping
+  if not (min_period <= period <= max_period) { return (none, bits) }
+  (Lock { ..lock, offset: offset - error / phase_damping, period }, bits)
 }
 
 pub type BitClock { tone: Tone = Tone {}, lock: Lock? = none }
 
 pub fn BitClock.new() -> BitClock { BitClock {} }
 
-// From now on, times will be counted from this one.
-pub fn BitClock.count_from(edit self, time: Int) {
-  @tone.start -= time
-  @tone.last -= time
-  if edit @lock is some(lock) { lock.boundary -= time }
-}
+// Takes the gap before the next crossing. Returns the clock after it, and any bits that it
+// completes.
+pub fn BitClock.cross(self, gap: Gap) -> (BitClock, Bits) {
+  (lock, bits) = if @lock is some(held) {
+    held.followed(gap)
+  } else {
+    (none, Bits { value: 0, count: 0 })
+  }
 
-// Takes the time of the next crossing, and passes `emit` any bits that it completes.
-pub fn BitClock.cross<E>(edit self, time: Int, emit: fn(Bool) fails E) {
-  if edit @lock is some(lock) and not lock.follow(time, emit) { @lock = none }
-
-  period = @tone.extend(time) else return
-  if not (min_lock_period <= period <= max_lock_period) { return }
+  (tone, mean) = @tone.extended(gap)
 
   // A clock that already reads this lead-in knows the speed better than one run of crossings does.
   // Any other is replaced, so damage to one block can't throw the clock off for the next.
-  if @lock is some(lock) and lock.clean_zeros >= settled_zeros { return }
-  @lock = Lock { boundary: time, period }
-  for _ in 0..lock_intervals { emit(false) }
+  is_settled = lock is some(kept) and kept.clean_zeros >= settled_zeros
+  if mean is some(period) and min_lock_period <= period <= max_lock_period and not is_settled {
+    return (
+      BitClock { tone, lock: Lock { period } },
+      Bits { ..bits, count: bits.count + lock_intervals },
+    )
+  }
+
+  (BitClock { tone, lock }, bits)
+}
+
+fn BitClock.cross_all(edit self, gaps: [Gap], edit deframer: Deframer) {
+  for gap in gaps {
+    (clock, bits) = @cross(gap)
+    deframer.push(bits)
+    self = clock
+  }
+}
+
+// Does the same, but drops the bits.
+fn BitClock.skip_all(edit self, gaps: [Gap]) {
+  for gap in gaps { self = @cross(gap).0 }
 }

@@ -13,13 +13,25 @@ fn crossings_of(digits: Str, start: Int = 100_000, period: fn(Int) -> F64) -> Li
   times
 }
 
-fn digits_from(times: [Int]) -> Text {
-  var clock = BitClock(), digits = ""
-  for time in times {
-    clock.cross(time, bit => digits.push(if bit { '1' } else { '0' }))
+fn gaps_of(times: [Int]) -> List<Gap> {
+  List.filled_by(times.size, i => i32(min(times[i] - (times.get(i - 1) else 0), longest_gap)))
+}
+
+// Takes one crossing at a time.
+fn plain_bits(edit clock: BitClock, gaps: [Gap]) -> List<Bool> {
+  var found = List<Bool>()
+  for gap in gaps {
+    (next, bits) = clock.cross(gap)
+    for i in 0..bits.count { found.push((bits.value >> i) & 1 == 1) }
+    clock = next
   }
 
-  digits
+  found
+}
+
+fn digits_from(times: [Int]) -> Text {
+  var clock = BitClock()
+  plain_bits(edit clock, gaps_of(times)).map(bit => if bit { "1" } else { "0" }).join("")
 }
 
 const lead_in = "0".repeat(44)
@@ -69,22 +81,14 @@ test "locks on again whatever came before" (gaps: List<u16>, was_fast: Bool, is_
 }
 
 // Runs the crossings through the lanes, in these two rounds, and checks that they give the bits and
-// the clock of one crossing at a time. Returns how many runs the bits came in.
+// the clock of one crossing at a time. Returns how many legs' bits came from the lanes.
 fn check_lanes(times: [Int], cut: Size = 0) -> Int {
-  var plain = BitClock(), expected = List<Bool>()
-  for time in times { plain.cross(time, bit => expected.push(bit)) }
-
-  var lanes = Lanes(), clock = BitClock(), bits = List<Bool>(), runs = 0
-  for round in [times[..cut], times[cut..]] {
-    lanes.run(edit clock, round.map(time => i32(time)), run => {
-      expect u64(run.value) >> run.count == 0
-      for i in 0..run.count { bits.push((run.value >> i) & 1 == 1) }
-      runs += 1
-    })
-  }
-
-  expect bits == expected and clock == plain
-  runs
+  gaps = gaps_of(times)
+  var plain = BitClock(), lanes = Lanes(), clock = BitClock(), deframer = Deframer(), used = 0
+  expected = plain_bits(edit plain, gaps)
+  for round in [gaps[..cut], gaps[cut..]] { used += lanes.run(edit clock, round, edit deframer) }
+  expect List.filled_by(deframer.size, at => deframer.bit(at)) == expected and clock == plain
+  used
 }
 
 // Blocks at a wandering speed, with jitter. About one crossing in `trouble` brings a spike, a gap,
@@ -124,13 +128,14 @@ test "lanes match one crossing at a time, whatever the trouble" (seed: u32) {
 
 test "lanes match across a silence, or a tone, that's as slow as they can take or slower" {
   var times = rough_crossings(1, 4000, 1000)
-  (at, count, gap) = (each(0, 1, 1500), each(1, 17), each(max_gap - 1, max_gap, 100_000_000))
+  (at, count, gap) =
+    (each(0, 1, 1500), each(1, 17), each(longest_gap - 1, longest_gap, 100_000_000))
   for i in at..times.size { times[i] += gap * min(i - at + 1, count) }
   _ = check_lanes(times)
   _ = check_lanes(times, cut: at + count)
 }
 
 test "on a good tape, nearly all bits come a leg at a time" {
-  runs = check_lanes(rough_crossings(each(1, 2, 3), round_size, 1_000_000))
-  expect runs < 3 * round_size / leg_size
+  used = check_lanes(rough_crossings(each(1, 2, 3), round_size, 1_000_000))
+  expect used > round_size / leg_size * 92 / 100
 }

@@ -14,6 +14,11 @@ import masks
 // Times are in ticks.
 pub const ticks_per_sample = 4096
 
+// The time from one crossing to the next. A silence of over a third of a second counts as that.
+pub const longest_gap = 1 << 26
+
+pub type Gap = i32 where 0 <= it <= longest_gap
+
 const short_window = 10
 const long_window = 320
 pub const batch_size = 2048  // in samples
@@ -26,8 +31,8 @@ const groups_per_batch = batch_size / group_size
 // a group of a good tape has.
 const slots = 7
 
-// Rows of 16 times are written whole, so a batch needs this much room for its own.
-pub const room_for_times = batch_size + 16
+// Rows of 16 gaps are written whole, so a batch needs this much room for its own.
+pub const room_for_gaps = batch_size + 16
 
 // This is where a batch's outputs begin in `filtered`, which keeps its rows aligned.
 const first_output = 16
@@ -40,10 +45,13 @@ pub type Detector {
   sound: [i16; long_window + batch_size] = [0; long_window + batch_size],
   // The batch's outputs, behind the last one before it. They're i32s, but are kept as bytes so that
   // two can be copied at once.
-  filtered: [u8; 4 * (first_output + room_for_times)] = [0; 4 * (first_output + room_for_times)],
+  filtered: [u8; 4 * (first_output + room_for_gaps)] = [0; 4 * (first_output + room_for_gaps)],
   // For each crossing, the outputs on both sides of it, and the place in the batch of the second.
-  sides: [u8; 8 * room_for_times] = [0; 8 * room_for_times],
-  places: [i32; room_for_times] = [0; room_for_times],
+  sides: [u8; 8 * room_for_gaps] = [0; 8 * room_for_gaps],
+  places: [i32; room_for_gaps] = [0; room_for_gaps],
+  // The time of the last crossing before this batch, and then those of the batch's own.
+  times: [i32; 16 + room_for_gaps] = [0; 16 + room_for_gaps],
+  quiet: Gap = 0,  // How long it's been since the last crossing.
   // Whether the last output that wasn't zero was positive.
   is_above: Bool? = none,
 }
@@ -51,40 +59,49 @@ pub type Detector {
 pub inline fn Detector.new() -> Detector { Detector {} }
 
 // Takes the tape's next samples, as a WAV file has them, and returns how many crossings they have.
-// Their times go in `times`, counting from `start` at the first sample. How the tape is cut into
-// calls makes no difference.
-pub fn Detector.feed(edit self, batch: [u8], start: i32, edit times: [i32]) -> Count {
-  require batch.size % 2 == 0, batch.size <= 2 * batch_size, times.size >= room_for_times
-  require 0 <= start <= Int(i32.max_value()) - batch_size * ticks_per_sample
+// The gap before each goes in `gaps`. How the tape is cut into calls makes no difference.
+pub fn Detector.feed(edit self, batch: [u8], edit gaps: [Gap]) -> Count {
+  require batch.size <= 2 * batch_size, gaps.size >= room_for_gaps
 
   size = batch.size / 2
   @load(batch)
-  if @is_above is none {
-    // The tape's first sound is a crossing, whichever way it goes.
-    first = @sound[long_window..][..size].first_where(sample => sample != 0) else return 0
+
+  // The tape's first sound is a crossing, whichever way it goes.
+  if @is_above is none
+      and @sound[long_window..][..size].first_where(sample => sample != 0) is some(first) {
     @is_above = first < 0
   }
 
-  count = @find_crossings(size)
-  @time_crossings(count, start, edit times)
-  @sound.copy_items(size, 0, long_window)
-  @filtered.copy_items(4 * (first_output - 1 + size), 4 * (first_output - 1), 4)
+  count = if @is_above is none { 0 } else { @find_crossings(size) }
+  @times[15] = -@quiet
+  @time_crossings(count, edit gaps)
+  @quiet = i32((size * ticks_per_sample - Int(@times[15 + count])).clamp(0, longest_gap))
+  if @is_above is not none {
+    @sound.copy_items(size, 0, long_window)
+    @filtered.copy_items(4 * (first_output - 1 + size), 4 * (first_output - 1), 4)
+  }
+
   count
 }
 
 // All that a detector keeps from one batch to the next.
-pub data Memory { sound: [i16; long_window], output: u32, is_above: Bool? }
+pub data Memory { sound: [i16; long_window], output: u32, quiet: Gap, is_above: Bool? }
 
 pub fn Detector.memory(self) -> Memory {
   var sound = [i16(0); long_window]
   sound.copy_from(@sound[..long_window])
-  Memory { sound, output: @filtered.load_le32(4 * (first_output - 1)), is_above: @is_above }
+  Memory {
+    sound,
+    output: @filtered.load_le32(4 * (first_output - 1)),
+    quiet: @quiet,
+    is_above: @is_above,
+  }
 }
 
 pub fn Detector.resume(edit self, memory: Memory) {
   @sound[..long_window].copy_from(memory.sound)
   @filtered.store_le32(4 * (first_output - 1), memory.output)
-  @is_above = memory.is_above
+  (@quiet, @is_above) = (memory.quiet, memory.is_above)
 }
 
 simd fn Detector.load(edit self, batch: [u8]) {
@@ -165,9 +182,8 @@ inline fn Detector.copy_out(edit self, flips: u64, start: Int, count: Int) {
 }
 
 // A crossing is where the straight line between its two outputs is zero, rounded down to a tick.
-simd fn Detector.time_crossings(self, count: Count, start: i32, edit times: [i32]) {
-  require times.size >= room_for_times
-  require 0 <= start <= Int(i32.max_value()) - batch_size * ticks_per_sample
+simd fn Detector.time_crossings(edit self, count: Count, edit gaps: [Gap]) {
+  require gaps.size >= room_for_gaps
 
   for row in 0..count.ceil_div(16) {
     var sides = [i32(0); 32], before = [F32(0); 16], after = [F32(0); 16], found = [i32(0); 16]
@@ -182,10 +198,19 @@ simd fn Detector.time_crossings(self, count: Count, start: i32, edit times: [i32
       step = (before[k] - after[k]).abs()
       ticks = i32((part / step).to_int_clamped(0, ticks_per_sample))
       is_over = F32(ticks).mul_add(-step, part) < 0.0
-      found[k] = start +% @places[16 * row + k] *% ticks_per_sample +% ticks -% i32(is_over)
+      found[k] = @places[16 * row + k] *% ticks_per_sample +% ticks -% i32(is_over)
     }
 
-    for k in 0..16 { times[16 * row + k] = found[k] }
+    for k in 0..16 { @times[16 + 16 * row + k] = found[k] }
+  }
+
+  for row in 0..count.ceil_div(16) {
+    var found: [Gap; 16] = [0; 16]
+    for k in 0..16 {
+      found[k] = (@times[16 + 16 * row + k] -% @times[15 + 16 * row + k]).clamp(0, longest_gap)
+    }
+
+    for k in 0..16 { gaps[16 * row + k] = found[k] }
   }
 }
 

@@ -1,36 +1,36 @@
 import random
 import ./helpers { sound_of }
 
+// Returns the gap before each crossing.
 fn crossings_in(samples: [i16], piece_size: Size = 10_000) -> List<Int> {
-  var detector = Detector(), times = List<Int>()
-  var found = [i32(0); room_for_times], start = 0
+  var detector = Detector(), gaps = List<Int>(), found: [Gap; room_for_gaps] = [0; room_for_gaps]
   for piece in samples.chunks(piece_size) {
     for batch in piece.chunks(batch_size) {
-      count = detector.feed(sound_of(batch), 77, edit found)
-      for time in found[..count] { times.push(start + Int(time) - 77) }
-      start += batch.size * ticks_per_sample
+      count = detector.feed(sound_of(batch), edit found)
+      for gap in found[..count] { gaps.push(gap) }
     }
   }
 
-  times
+  gaps
 }
 
 // The plain version adds up both windows afresh for every sample.
 fn plain_crossings(samples: [i16]) -> List<Int> {
-  var times = List<Int>(), previous = 0, side = 0
+  var gaps = List<Int>(), previous = 0, side = 0, last_time = 0
   for end in 1..=samples.size {
     short = samples[..end].last_items(10).sum(sample => max(Int(sample), -32_767))
     long = samples[..end].last_items(320).sum(sample => max(Int(sample), -32_767))
     output = 32 * short - long
     if output != 0 and output.sign() != side {
-      times.push((end - 1) * 4096 + 4096 * previous / (previous - output))
-      side = output.sign()
+      time = (end - 1) * 4096 + 4096 * previous / (previous - output)
+      gaps.push(min(time - last_time, 16_384 * 4096))
+      (side, last_time) = (output.sign(), time)
     }
 
     previous = output
   }
 
-  times
+  gaps
 }
 
 // Runs of silence, of faint sound and of the loudest samples, which give ties and large sums.
@@ -46,9 +46,9 @@ fn awkward_sound(seed: Int, size: Size) -> List<i16> {
 }
 
 test "a square wave's crossings are as far apart as its edges" {
-  times = crossings_in(List.filled_by(2000, i => i16(if i / 20 % 2 == 0 { 900 } else { 100 })))
-  expect times.size > 80
-  for i in times.size - 70..times.size { expect times[i] - times[i - 1] == 20 * ticks_per_sample }
+  gaps = crossings_in(List.filled_by(2000, i => i16(if i / 20 % 2 == 0 { 900 } else { 100 })))
+  expect gaps.size > 80
+  for i in gaps.size - 70..gaps.size { expect gaps[i] == 20 * ticks_per_sample }
 }
 
 test "matches the plain version, however the sound is cut up" {
@@ -75,10 +75,16 @@ test "matches the plain version on loud noise, where a quotient can round up" {
   expect crossings_in(samples) == plain_crossings(samples)
 }
 
+test "matches the plain version across a silence that's about as long as a gap can be" {
+  silence = List.filled(each(16_370, 16_384, 16_700, 40_000), i16(0))
+  samples = silence + awkward_sound(1, 900) + silence + awkward_sound(2, 900)
+  expect crossings_in(samples) == plain_crossings(samples)
+}
+
 test "a long, loud offset doesn't build up" {
   loud = List.filled_by(80_000, i => i16(if i / 20 % 2 == 0 { 32_767 } else { 30_000 }))
-  times = crossings_in(loud)
-  for i in times.size - 3900..times.size { expect times[i] - times[i - 1] == 20 * ticks_per_sample }
+  gaps = crossings_in(loud)
+  for i in gaps.size - 3900..gaps.size { expect gaps[i] == 20 * ticks_per_sample }
 }
 
 test "inverting any sound leaves its crossings where they were" (seed: u32) {

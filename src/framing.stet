@@ -163,6 +163,14 @@ pub inline fn Deframer.new() -> Deframer {
   Deframer {}
 }
 
+// Returns one of the bits that it holds.
+pub fn Deframer.bit(self, at: Size) -> Bool {
+  require at < @size
+
+  word = if at / 64 == @size / 64 { @last_word } else { @words[at / 64] }
+  (word >> (at % 64)) & 1 == 1
+}
+
 pub inline fn Deframer.push(edit self, bits: Bits) {
   require @size + bits.count <= capacity
   claim @size == old @size + bits.count and @pending() == (old self).pending() + bits.list()
@@ -237,8 +245,6 @@ pub simd fn Deframer.next(edit self) -> Frame? {
 // The few bits that are left once `next` has returned none.
 pub type Leftover { words: [u64; leftover_words], size: Int where 0 <= it < max_rest }
   claim every at in @size..(@size / 64 + 1) * 64 { not bit_in(@words, at) }
-
-Leftover is Equal
 
 const leftover_words = max_rest / 64 + 1
 

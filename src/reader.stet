@@ -1,24 +1,24 @@
 // Reads a tape: samples to crossings, crossings to bits, bits to frames, and frames to blocks.
 //
 // The clock is quickest on many crossings at once, so they're collected in rounds of a few seconds.
-// Each gives the deframer at most 2 bits for a crossing and 1 for 10 samples, which it has room
-// for.
 import ./block { Block }
 import ./clock { BitClock, Lanes }
-import ./crossings { Detector, batch_size, ticks_per_sample }
+import ./crossings { Detector, Gap, batch_size }
 import ./framing { Deframer }
 
-const max_crossings = clock.round_size + crossings.room_for_times
+const max_crossings = clock.round_size + crossings.room_for_gaps
+
+// A round with few crossings ends after this long, so that its blocks aren't kept waiting.
+const max_round_samples = 512 * 1024
 
 pub type Reader {
-  // The round's crossings, which count from its start, as the clock does.
-  times: [i32; max_crossings] = [0; max_crossings],
+  gaps: [Gap; max_crossings] = [0; max_crossings],  // The round's.
   detector: Detector,
   lanes: Lanes,
   deframer: Deframer,
   clock: BitClock,
   count: Size = 0,
-  pub readonly elapsed: i32 = 0,
+  pub readonly elapsed: Size = 0,  // in samples
 }
 
 pub inline fn Reader.new() -> Reader {
@@ -29,8 +29,7 @@ pub inline fn Reader.new() -> Reader {
 pub fn Reader.feed<E>(edit self, sound: [u8], found: fn(Block) fails E) {
   for batch in sound.chunks(2 * batch_size) {
     @add_batch(batch)
-    is_long = Int(@elapsed) + batch_size * ticks_per_sample >= clock.max_time
-    if @count >= clock.round_size or is_long { @flush(found) }
+    if @count >= clock.round_size or @elapsed >= max_round_samples { @flush(found) }
   }
 }
 
@@ -62,15 +61,14 @@ pub fn Reader.resume(edit self, bookmark: Bookmark) {
 fn Reader.add_batch(edit self, batch: [u8]) {
   claim never allocates
 
-  @count += @detector.feed(batch, @elapsed, edit @times[@count..])
-  @elapsed += i32(batch.size / 2 * ticks_per_sample)
+  @count += @detector.feed(batch, edit @gaps[@count..])
+  @elapsed += batch.size / 2
 }
 
 fn Reader.end_round(edit self) {
   claim never allocates
 
-  @lanes.run(edit @clock, @times[..@count], bits => @deframer.push(bits))
-  @clock.count_from(@elapsed)
+  _ = @lanes.run(edit @clock, @gaps[..@count], edit @deframer)
   (@count, @elapsed) = (0, 0)
 }
 
