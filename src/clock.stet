@@ -2,7 +2,7 @@
 //
 // A lead-in sets the clock going. From then on, each crossing is taken for whichever is nearer, a
 // bit's boundary or its middle, and how early or late it came corrects the clock's phase and speed.
-part lanes
+part lanes, proofs/clock
 
 import ./crossings { Gap, longest_gap, ticks_per_sample }
 import ./framing { Bits, Deframer }
@@ -55,18 +55,46 @@ type Lock {
   strain: Int where 0 <= it <= max_strain = 0,
 }
 
+// Counts the bits that had no crossing at all, until the lock can't bear any more. They're zeros.
+inline fn silent_bits(offset: Int, period: Int, strain: Int) -> Int {
+  require -max_period <= offset <= 2 * longest_gap, min_period <= period <= max_period
+  require 0 <= strain <= max_strain + strain_of_a_miss
+  claim 0 <= result and strain + strain_of_a_miss * result <= max_strain + strain_of_a_miss
+  claim -max_period <= offset - result * period
+  claim if 4 * offset < 3 * period { result == 0 }
+  claim 4 * (offset - result * period) < 3 * period
+    or strain + strain_of_a_miss * result > max_strain
+
+  var count = 0
+  while strain + strain_of_a_miss * count <= max_strain
+      and 4 * (offset - count * period) >= 3 * period {
+    count += 1
+  }
+
+  count
+}
+
+// A lock can bear only so many bits that no crossing paid for. This is four times as many.
+spec fn credit(lock: Lock?) -> Int {
+  if lock is some(held) { max_strain + strain_of_a_miss - held.strain } else { 0 }
+}
+
 // Returns the lock, unless it's lost, and the bits that ended before this crossing.
 inline fn Lock.followed(self, gap: Gap) -> (Lock?, Bits) {
+  claim result.1.count <= 6 and result.1.value <= 1
+  claim 4 * result.1.count + credit(result.0) <= credit(self) + 5
+
   var lock = copy self, offset = @offset + gap, bits = Bits { value: 0, count: 0 }
   if 4 * offset >= 3 * @period {
-    // Any bits after the first had no crossing at all, so they're zeros whose boundary was missed.
-    var strain = if @flipped_at_boundary { max(@strain - 1, 0) } else { @strain + strain_of_a_miss }
-    var count = 1
-    offset -= @period
-    while strain <= max_strain and 4 * offset >= 3 * @period {
-      (strain, count, offset) = (strain + strain_of_a_miss, count + 1, offset - @period)
+    first_strain = if @flipped_at_boundary {
+      max(@strain - 1, 0)
+    } else {
+      @strain + strain_of_a_miss
     }
 
+    missed = silent_bits(offset - @period, @period, first_strain)
+    (count, strain) = (1 + missed, first_strain + strain_of_a_miss * missed)
+    offset -= count * @period
     bits = Bits { value: u32(@flipped_in_middle), count }
     if strain > max_strain { return (none, bits) }
     is_clean_zero = @flipped_at_boundary and not @flipped_in_middle and count == 1
@@ -91,6 +119,10 @@ pub fn BitClock.new() -> BitClock { BitClock {} }
 // Takes the gap before the next crossing. Returns the clock after it, and any bits that it
 // completes.
 pub fn BitClock.cross(self, gap: Gap) -> (BitClock, Bits) {
+  claim never panics
+  claim terminates
+  claim 4 * result.1.count + result.0.credit() <= @credit() + 4 * bits_per_crossing
+
   (lock, bits) = if @lock is some(held) {
     held.followed(gap)
   } else {
@@ -112,8 +144,49 @@ pub fn BitClock.cross(self, gap: Gap) -> (BitClock, Bits) {
   (BitClock { tone, lock }, bits)
 }
 
+// A run of crossings also saves up for the zeros of a lead-in, and for a new lock's credit.
+spec fn BitClock.credit(self) -> Int { credit(@lock) + 6 * @tone.intervals }
+
+// The plain version, for claims, takes one crossing at a time.
+pub spec fn clock_after(clock: BitClock, gaps: [Gap]) -> BitClock {
+  last = gaps.last() else return clock
+  clock_after(clock, gaps[..gaps.size - 1]).cross(last).0
+}
+
+pub spec fn bits_from(clock: BitClock, gaps: [Gap]) -> [Bool] {
+  // No sound gives more bits than this.
+  claim 4 * result.size + clock_after(clock, gaps).credit()
+    <= clock.credit() + 4 * bits_per_crossing * gaps.size
+
+  last = gaps.last() else return []
+  earlier = gaps[..gaps.size - 1]
+  bits_from(clock, earlier) + clock_after(clock, earlier).cross(last).1.list()
+}
+
+// Some crossings give at most this many bits each, and `spare_bits` more.
+pub const bits_per_crossing = 3
+pub const spare_bits = 28
+
+// Both have come from `start` and `held` through these crossings.
+spec fn has_taken(
+  clock: BitClock,
+  deframer: Deframer,
+  start: BitClock,
+  held: Deframer,
+  gaps: [Gap],
+) -> Bool {
+  clock == clock_after(start, gaps) and deframer.is_longer(held, bits_from(start, gaps))
+}
+
 fn BitClock.cross_all(edit self, gaps: [Gap], edit deframer: Deframer) {
-  for gap in gaps {
+  proved require deframer.size + bits_from(self, gaps).size <= framing.capacity
+  claim has_taken(self, deframer, old self, old deframer, gaps)
+
+  for at, gap in gaps {
+    invariant has_taken(self, deframer, old self, old deframer, gaps[..at])
+
+    proof taken_in_parts(old self, gaps, at + 1, gaps.size)
+    prove gaps[..at + 1][..at] == gaps[..at]
     (clock, bits) = @cross(gap)
     deframer.push(bits)
     self = clock
@@ -122,5 +195,11 @@ fn BitClock.cross_all(edit self, gaps: [Gap], edit deframer: Deframer) {
 
 // Does the same, but drops the bits.
 fn BitClock.skip_all(edit self, gaps: [Gap]) {
-  for gap in gaps { self = @cross(gap).0 }
+  claim self == clock_after(old self, gaps)
+
+  for at, gap in gaps {
+    invariant self == clock_after(old self, gaps[..at])
+
+    self = @cross(gap).0
+  }
 }

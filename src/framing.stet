@@ -157,6 +157,11 @@ pub type Deframer {
 // The bits that are still to be searched.
 pub spec fn Deframer.pending(self) -> [Bool] { @bits[@searched..] }
 
+// It has these bits behind those of `earlier`.
+pub spec fn Deframer.is_longer(self, earlier: Deframer, bits: [Bool]) -> Bool {
+  @size == earlier.size + bits.size and @pending() == earlier.pending() + bits
+}
+
 pub inline fn Deframer.new() -> Deframer {
   claim result.size == 0 and result.pending() == []
 
@@ -173,7 +178,8 @@ pub fn Deframer.bit(self, at: Size) -> Bool {
 
 pub inline fn Deframer.push(edit self, bits: Bits) {
   require @size + bits.count <= capacity
-  claim @size == old @size + bits.count and @pending() == (old self).pending() + bits.list()
+  proved require @size + bits.count <= capacity
+  claim @is_longer(old self, bits.list())
 
   used = @size % 64
   value = u64(bits.value) & ((u64(1) << bits.count) - 1)

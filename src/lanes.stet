@@ -36,7 +36,30 @@ data Lane {
   strain: i32 = 0,
 }
 
+spec fn is_flag(flag: i32) -> Bool { flag == 0 or flag == -1 }
+
+spec fn Lane.has_valid_tone(self) -> Bool {
+  0 <= @intervals < lock_intervals and 0 <= @span <= @intervals * longest_gap
+}
+
+spec fn Lane.has_valid_lock(self) -> Bool {
+  -max_period <= @offset <= max_period
+    and min_period <= @period <= max_period
+    and is_flag(@flipped_at_boundary)
+    and is_flag(@flipped_in_middle)
+    and 0 <= @clean_zeros <= settled_zeros
+    and 0 <= @strain <= max_strain
+}
+
+spec fn Lane.is_valid(self) -> Bool {
+  @has_valid_tone() and (@is_locked == 0 or (@is_locked == -1 and @has_valid_lock()))
+}
+
+spec fn Lane.has(self, clock: BitClock) -> Bool { @is_valid() and @clock() == clock }
+
 fn Lane.of(clock: BitClock) -> Lane {
+  claim result.has(clock)
+
   (span, intervals) = (i32(clock.tone.span), i32(clock.tone.intervals))
   lock = clock.lock else return Lane { span, intervals }
   Lane {
@@ -52,10 +75,16 @@ fn Lane.of(clock: BitClock) -> Lane {
   }
 }
 
-fn Lane.clock(self) -> BitClock {
-  tone = Tone { span: @span, intervals: @intervals }
-  if @is_locked == 0 { return BitClock { tone } }
-  lock = Lock {
+inline fn Lane.tone(self) -> Tone {
+  proved require @has_valid_tone()
+
+  Tone { span: @span, intervals: @intervals }
+}
+
+inline fn Lane.lock(self) -> Lock {
+  proved require @has_valid_lock()
+
+  Lock {
     offset: @offset,
     period: @period,
     flipped_at_boundary: @flipped_at_boundary != 0,
@@ -63,8 +92,12 @@ fn Lane.clock(self) -> BitClock {
     clean_zeros: @clean_zeros,
     strain: @strain,
   }
+}
 
-  BitClock { tone, lock }
+fn Lane.clock(self) -> BitClock {
+  proved require @is_valid()
+
+  BitClock { tone: @tone(), lock: if @is_locked == 0 { none } else { @lock() } }
 }
 
 // What a lane has made of a leg so far.
@@ -76,27 +109,141 @@ data Haul {
   upset: i32 = 0,
 }
 
+spec fn Haul.has(self, bits: [Bool]) -> Bool {
+  bits.size <= 32 and every k in 0..32 {
+    has_bit32(@next_bit, k) == (k == bits.size)
+      and has_bit32(@bits, k) == (k < bits.size and bits[k])
+  }
+}
+
+// Unless it's upset, the lane has just what `start` makes of these crossings.
+spec fn Lane.follows(self, haul: Haul, start: BitClock, gaps: [Gap]) -> Bool {
+  bits = bits_from(start, gaps)
+  haul.upset < 0
+    or (@has(clock_after(start, gaps))
+      and bits.size <= gaps.size
+      and if @is_locked == 0 { bits.size == 0 } else { haul.has(bits) })
+}
+
 // Does what `BitClock.cross` does, with no branches, unless that upsets the lane. Only junk wraps.
 inline fn Lane.cross(self, haul: Haul, gap: Gap) -> (Lane, Haul) {
+  claim if haul.upset < 0 { result.1.upset < 0 }
+  claim result.0.is_locked == @is_locked
+  claim if @is_valid() and result.1.upset >= 0 {
+    result.0.has(@clock().cross(gap).0)
+      and is_one_step(haul, result.1, @clock().cross(gap).1, @is_locked != 0)
+  }
+
+  (followed, has_ended, room) = @followed(gap)
+  (span, intervals, is_lead_in) = @extended(gap)
+  relocks = is_lead_in & ((followed.clean_zeros & @is_locked) < settled_zeros)
+  one = haul.next_bit & u32.wrap(@flipped_in_middle)
+  more = Haul {
+    bits: if has_ended { haul.bits | one } else { haul.bits },
+    next_bit: if has_ended { haul.next_bit +% haul.next_bit } else { haul.next_bit },
+    upset: if relocks { -1 } else { haul.upset | (room & @is_locked) },
+  }
+
+  prove if more.upset >= 0 {
+    not relocks and haul.upset >= 0 and (@is_locked != -1 or room >= 0)
+  } by bits
+
+  prove if is_flag(@flipped_in_middle) {
+    one == if @flipped_in_middle == 0 { 0 } else { haul.next_bit }
+  } by bits
+
+  prove if is_flag(@is_locked) {
+    (followed.clean_zeros & @is_locked) == if @is_locked == 0 { 0 } else { followed.clean_zeros }
+  } by bits
+
+  (Lane { ..followed, span, intervals }, more)
+}
+
+// Does what `Lock.followed` does. Also returns whether a bit ended, and a number that's negative if
+// the lock was lost or several bits ended.
+inline fn Lane.followed(self, gap: Gap) -> (Lane, Bool, i32) {
+  claim result.0.is_locked == @is_locked
+  claim if @has_valid_lock() and result.2 >= 0 {
+    result.0.has_valid_lock()
+      and @lock().followed(gap).0 == result.0.lock()
+      and @lock().followed(gap).1.count == Int(result.1)
+      and @lock().followed(gap).1.value == u32(result.1 and @flipped_in_middle != 0)
+  }
+
   last_moment = (@period +% @period +% @period -% 1) >> 2  // The bit has ended after this.
   reached = @offset +% gap
   has_ended = reached > last_moment
   (was_good, was_one) = (@flipped_at_boundary, @flipped_in_middle)
-  next_strain = max(@strain +% ((was_good & -(strain_of_a_miss + 1)) +% strain_of_a_miss), 0)
-  next_zeros = min(@clean_zeros +% 1, settled_zeros) & was_good & ~was_one
+  next_strain = max(@strain +% choose(was_good, -1, strain_of_a_miss), 0)
+  next_zeros = choose(was_one, 0, choose(was_good, min(@clean_zeros +% 1, settled_zeros), 0))
   strain = if has_ended { next_strain } else { @strain }
-  clean_zeros = if has_ended { next_zeros } else { @clean_zeros }
   offset = if has_ended { reached -% @period } else { reached }
 
   is_middle = -i32(offset *% 4 >= @period)
-  error = offset -% (is_middle & (@period >> 1))
+  error = offset -% choose(is_middle, @period >> 1, 0)
   period = @period +% error / period_damping
+  lane = Lane {
+    ..self,
+    offset: offset -% error / phase_damping,
+    period,
+    flipped_at_boundary: toggled(if has_ended { -1 } else { toggled(was_good, -1) }, is_middle),
+    flipped_in_middle: toggled(if has_ended { 0 } else { was_one }, is_middle),
+    clean_zeros: if has_ended { next_zeros } else { @clean_zeros },
+    strain,
+  }
 
-  // Each of these is negative if it's past its limit.
-  room = (last_moment -% offset)
-    | (max_strain -% strain)
-    | (period -% min_period)
-    | (max_period -% period)
+  room = any_negative(
+    last_moment -% offset,
+    max_strain -% strain,
+    period -% min_period,
+    max_period -% period,
+  )
+  proof if @has_valid_lock() and room >= 0 {
+    prove reached == @offset + gap and has_ended == (4 * reached >= 3 * @period)
+    prove offset == if has_ended { reached - @period } else { reached }
+    prove -max_period <= offset and 4 * offset < 3 * @period and 0 <= strain <= max_strain
+    prove (is_middle == -1) == (4 * offset >= @period)
+    prove error == offset - if is_middle == -1 { @period / 2 } else { 0 }
+    prove period == @period + error / period_damping and min_period <= period <= max_period
+    prove lane.offset == offset - error / phase_damping
+    prove lane.has_valid_lock()
+    unfold Lock.followed
+  }
+
+  (lane, has_ended, room)
+}
+
+inline fn choose(flag: i32, if_set: i32, if_clear: i32) -> i32 {
+  claim if is_flag(flag) {
+    result == if flag == 0 { if_clear } else { if_set }
+  }
+
+  if_clear ^ (flag & (if_set ^ if_clear))
+}
+
+inline fn toggled(flag: i32, other: i32) -> i32 {
+  claim if is_flag(flag) and is_flag(other) {
+    result == if flag == other { 0 } else { -1 }
+  }
+
+  flag ^ other
+}
+
+// The result is negative if any of them is.
+inline fn any_negative(a: i32, b: i32, c: i32, d: i32) -> i32 {
+  claim (result < 0) == (a < 0 or b < 0 or c < 0 or d < 0)
+
+  a | b | c | d
+}
+
+// Does what `Tone.extended` does. Returns the span, the intervals, and whether a lead-in ends here.
+inline fn Lane.extended(self, gap: Gap) -> (i32, i32, Bool) {
+  claim if @has_valid_tone() {
+    (tone, mean) = @tone().extended(gap)
+    result.0 == tone.span
+      and result.1 == tone.intervals
+      and result.2 == (mean is some(period) and min_lock_period <= period <= max_lock_period)
+  }
 
   drift = gap *% @intervals -% @span
   is_even = max(drift, 0 -% drift) <= @span >> 2
@@ -106,27 +253,24 @@ inline fn Lane.cross(self, haul: Haul, gap: Gap) -> (Lane, Haul) {
   is_lead_in = is_run
     & (span >= lock_intervals * min_lock_period)
     & (span < lock_intervals * (max_lock_period + 1))
-  relocks = is_lead_in & ((clean_zeros & @is_locked) < settled_zeros)
-
-  lane = Lane {
-    span: if is_run { 0 } else { span },
-    intervals: intervals & (lock_intervals - 1),
-    is_locked: @is_locked,
-    offset: offset -% error / phase_damping,
-    period,
-    flipped_at_boundary: (if has_ended { 0 } else { was_good }) ^ ~is_middle,
-    flipped_in_middle: (if has_ended { 0 } else { was_one }) ^ is_middle,
-    clean_zeros,
-    strain,
+  proof if @has_valid_tone() {
+    prove 0 <= gap * @intervals <= 15 * longest_gap
+    prove drift == gap * @intervals - @span
+    prove is_even == (4 * (gap * @intervals - @span).abs() <= @span)
   }
 
-  more = Haul {
-    bits: if has_ended { haul.bits | (haul.next_bit & u32.wrap(was_one)) } else { haul.bits },
-    next_bit: if has_ended { haul.next_bit +% haul.next_bit } else { haul.next_bit },
-    upset: if relocks { -1 } else { haul.upset | (room & @is_locked) },
+  (if is_run { 0 } else { span }, intervals & (lock_intervals - 1), is_lead_in)
+}
+
+spec fn is_one_step(haul: Haul, more: Haul, bits: Bits, is_locked: Bool) -> Bool {
+  if bits.count == 0 {
+    return not is_locked or (more.bits == haul.bits and more.next_bit == haul.next_bit)
   }
 
-  (lane, more)
+  is_locked
+    and bits.count == 1
+    and more.next_bit == haul.next_bit +% haul.next_bit
+    and more.bits == if has_bit32(bits.value, 0) { haul.bits | haul.next_bit } else { haul.bits }
 }
 
 // A vector for each field of a `Lane`.
@@ -157,6 +301,10 @@ inline fn Clocks.get(self, k: LaneNumber) -> Lane {
 }
 
 inline fn Clocks.set(edit self, k: LaneNumber, lane: Lane) {
+  claim every other in 0..lane_count {
+    @get(other) == if other == k { lane } else { (old self).get(other) }
+  }
+
   @span[k] = lane.span
   @intervals[k] = lane.intervals
   @is_locked[k] = lane.is_locked
@@ -180,7 +328,19 @@ inline fn Hauls.get(self, k: LaneNumber) -> Haul {
 }
 
 inline fn Clocks.cross(edit self, edit hauls: Hauls, gaps: Gaps) {
+  claim every k in 0..lane_count {
+    (@get(k), hauls.get(k)) == (old self).get(k).cross((old hauls).get(k), gaps[k])
+  }
+
   for k in 0..lane_count {
+    invariant every j in 0..k {
+      (@get(j), hauls.get(j)) == (old self).get(j).cross((old hauls).get(j), gaps[j])
+    }
+
+    invariant every j in k..lane_count {
+      @get(j) == (old self).get(j) and hauls.get(j) == (old hauls).get(j)
+    }
+
     (lane, haul) = @get(k).cross(hauls.get(k), gaps[k])
     @set(k, lane)
     (hauls.bits[k], hauls.next_bit[k], hauls.upset[k]) = (haul.bits, haul.next_bit, haul.upset)
@@ -190,6 +350,9 @@ inline fn Clocks.cross(edit self, edit hauls: Hauls, gaps: Gaps) {
 // Makes a row for each of the lanes' next 16 gaps.
 simd fn transpose(gaps: [Gap], stride: Stride, edit steps: [Gaps]) {
   require gaps.size >= (lane_count - 1) * stride + lane_count, steps.size >= lane_count
+  claim every row in 0..lane_count {
+    every lane in 0..lane_count { steps[row][lane] == gaps[lane * stride + row] }
+  }
 
   var rows: [Gaps; lane_count] = [[0; lane_count]; lane_count]
   for lane in 0..lane_count {
@@ -204,6 +367,12 @@ simd fn transpose(gaps: [Gap], stride: Stride, edit steps: [Gaps]) {
 }
 
 inline fn shuffled(rows: [Gaps; lane_count]) -> [Gaps; lane_count] {
+  claim every row in 0..lane_count {
+    every k in 0..lane_count {
+      result[row][k] == rows[row / 2 + 8 * (k % 2)][8 * (row % 2) + k / 2]
+    }
+  }
+
   var mixed: [Gaps; lane_count] = [[0; lane_count]; lane_count]
   for row in 0..lane_count {
     for k in 0..lane_count {
@@ -222,8 +391,36 @@ type Leg {
   upset: u16 = 0,  // The lanes whose bits are junk.
 }
 
+// The notes on this lane are true of `start` and these crossings.
+spec fn Leg.is_true(self, lane: LaneNumber, start: BitClock, gaps: [Gap]) -> Bool {
+  @after.get(lane).has(clock_after(start, gaps))
+    and (has_bit(@upset, lane) or @bits_in(lane).list() == bits_from(start, gaps))
+}
+
+spec fn Clocks.is_valid(self) -> Bool {
+  every lane in 0..lane_count { @get(lane).is_valid() }
+}
+
+// The crossings of the leg that starts here.
+spec fn leg_at(gaps: [Gap], at: Int) -> [Gap] {
+  if 0 <= at <= gaps.size - leg_size { gaps[at..at + leg_size] } else { [] }
+}
+
+spec fn Leg.is_after(self, before: Clocks, gaps: [Gap], at: Int, stride: Stride) -> Bool {
+  before.is_valid() and every lane in 0..lane_count {
+    @is_true(lane, before.get(lane).clock(), leg_at(gaps, lane * stride + at))
+  }
+}
+
 // The notes on a round. Nothing is kept from one to the next.
 pub type Lanes { legs: [Leg; max_legs + 1] = [Leg {}; max_legs + 1] }  // The first is the guesses.
+
+// Each of this many legs' notes follows from the one before, whatever the first guessed.
+spec fn Lanes.are_true(self, legs: Int, gaps: [Gap], stride: Stride) -> Bool {
+  0 <= legs <= max_legs and @legs[legs].after.is_valid() and every leg in 0..legs {
+    @legs[leg + 1].is_after(@legs[leg].after, gaps, leg_size * leg, stride)
+  }
+}
 
 pub inline fn Lanes.new() -> Lanes { Lanes {} }
 
@@ -232,6 +429,13 @@ pub inline fn Lanes.new() -> Lanes { Lanes {} }
 // This isn't a `simd fn`, so that those that it calls aren't inlined, and keep their AVX-512
 // versions.
 pub fn Lanes.run(edit self, edit clock: BitClock, gaps: [Gap], edit deframer: Deframer) -> Size {
+  proved require deframer.size + bits_per_crossing * gaps.size + spare_bits <= framing.capacity
+
+  // Whatever the lanes guess, the result is that of one crossing at a time.
+  claim clock == clock_after(old clock, gaps)
+  claim deframer.is_longer(old deframer, bits_from(old clock, gaps))
+
+  prove deframer.size + bits_from(clock, gaps).size <= framing.capacity
   legs = min(warm_up_legs + (gaps.size / leg_size - warm_up_legs) / lane_count, max_legs)
   if legs <= warm_up_legs {
     clock.cross_all(gaps, edit deframer)
@@ -240,28 +444,44 @@ pub fn Lanes.run(edit self, edit clock: BitClock, gaps: [Gap], edit deframer: De
 
   stride = leg_size * (legs - warm_up_legs)
   @take_notes(clock, gaps, legs, stride)
-  var used = 0
+  var used = 0, done = 0
   for lane in 0..lane_count {
-    used += @join(edit clock, lane, legs, gaps[lane * stride..], edit deframer)
+    invariant done == if lane == 0 { 0 } else { lane * stride + leg_size * warm_up_legs }
+    invariant 0 <= used <= lane * max_legs
+    invariant has_taken(clock, deframer, old clock, old deframer, gaps[..done])
+
+    end = lane * stride + leg_size * legs
+    proof taken_in_parts(old clock, gaps, done, end)
+    used += @join(edit clock, lane, legs, stride, gaps, edit deframer)
+    done = end
   }
 
-  clock.cross_all(gaps[lane_count * stride + leg_size * warm_up_legs..], edit deframer)
+  proof taken_in_parts(old clock, gaps, done, gaps.size)
+  clock.cross_all(gaps[done..], edit deframer)
   used
 }
 
 inline fn Lanes.take_notes(edit self, clock: BitClock, gaps: [Gap], legs: Size, stride: Stride) {
+  require legs <= max_legs, (lane_count - 1) * stride + leg_size * legs <= gaps.size
+  claim @are_true(legs, gaps, stride)
+
   for lane in 0..lane_count {
+    invariant every earlier in 0..lane { @legs[0].after.get(earlier).is_valid() }
+
     guess = if lane == 0 { clock } else { guess_after(gaps[..lane * stride]) }
     @legs[0].after.set(lane, Lane.of(guess))
   }
 
   var steps: [Gaps; leg_size] = [[0; lane_count]; leg_size]
   for leg in 0..legs {
-    ahead = gaps[leg_size * leg..]
-    transpose(ahead, stride, edit steps[..lane_count])
-    transpose(ahead[lane_count..], stride, edit steps[lane_count..])
+    invariant @are_true(leg, gaps, stride)
+
+    at = leg_size * leg
+    transpose(gaps[at..], stride, edit steps[..lane_count])
+    transpose(gaps[at + lane_count..], stride, edit steps[lane_count..])
+    prove every lane in 0..lane_count { column(steps, lane) == leg_at(gaps, lane * stride + at) }
     @legs[leg + 1].run(@legs[leg].after, steps)
-    @legs[leg + 1].mend(@legs[leg].after, ahead, stride)
+    @legs[leg + 1].mend(@legs[leg].after, gaps, at, stride)
   }
 }
 
@@ -280,9 +500,32 @@ fn guess_after(gaps: [Gap]) -> BitClock {
   BitClock {}
 }
 
-simd fn Leg.run(edit self, before: Clocks, steps: [Gaps]) {
+spec fn column(steps: [Gaps], lane: LaneNumber) -> [Gap] {
+  claim result.size == steps.size and every at in 0..steps.size { result[at] == steps[at][lane] }
+
+  steps.map(step => step[lane])
+}
+
+simd fn Leg.run(edit self, before: Clocks, steps: [Gaps; leg_size]) {
+  proved require before.is_valid()
+  claim every lane in 0..lane_count {
+    has_bit(@upset, lane) or @is_true(lane, before.get(lane).clock(), column(steps, lane))
+  }
+
   var clocks = copy before, hauls = Hauls {}
-  for step in steps { clocks.cross(edit hauls, step) }
+  for at in 0..leg_size {
+    invariant every k in 0..lane_count {
+      clocks.get(k).follows(hauls.get(k), before.get(k).clock(), column(steps, k)[..at])
+    }
+
+    spec (was, had) = (clocks, hauls)
+    clocks.cross(edit hauls, steps[at])
+    prove every k in 0..lane_count {
+      clocks.get(k).follows(hauls.get(k), before.get(k).clock(), column(steps, k)[..at + 1])
+    } by {
+      lane_keeps_up(was.get(k), had.get(k), before.get(k).clock(), column(steps, k), at)
+    }
+  }
 
   // A lane with no lock has no bits.
   var bits = [u32(0); lane_count], next_bits = [u32(0); lane_count]
@@ -293,15 +536,40 @@ simd fn Leg.run(edit self, before: Clocks, steps: [Gaps]) {
 
   (@after, @bits, @next_bits) = (clocks, bits, next_bits)
   @upset = masks.bitmask_x16(k => hauls.upset[k] < 0)
+  prove every k in 0..lane_count {
+    has_bit(@upset, k) or @is_true(k, before.get(k).clock(), column(steps, k))
+  } by {
+    prove column(steps, k)[..leg_size] == column(steps, k)
+    haul_is_bits(
+      Haul { bits: @bits[k], next_bit: @next_bits[k] },
+      bits_from(before.get(k).clock(), column(steps, k)),
+    )
+  }
 }
 
 // Gives each upset lane the clock that it should have after this leg.
-inline fn Leg.mend(edit self, before: Clocks, gaps: [Gap], stride: Stride) {
+inline fn Leg.mend(edit self, before: Clocks, gaps: [Gap], at: Size, stride: Stride) {
+  require (lane_count - 1) * stride + at + leg_size <= gaps.size
+  proved require before.is_valid() and every lane in 0..lane_count {
+    has_bit(@upset, lane)
+      or @is_true(lane, before.get(lane).clock(), leg_at(gaps, lane * stride + at))
+  }
+
+  claim @is_after(before, gaps, at, stride)
+
   var upset = u64(@upset)
   while upset != 0 {
+    invariant every k in 0..64 {
+      if has_bit(upset, k) { k < lane_count and has_bit(@upset, k) }
+    }
+
+    invariant every k in 0..lane_count {
+      has_bit(upset, k) or @is_true(k, before.get(k).clock(), leg_at(gaps, k * stride + at))
+    }
+
     lane = masks.first_set_bit(upset)
     var clock = before.get(lane).clock()
-    clock.skip_all(gaps[lane * stride..][..leg_size])
+    clock.skip_all(gaps[lane * stride + at..][..leg_size])
     @after.set(lane, Lane.of(clock))
     upset = masks.clear_first_set_bit(upset)
   }
@@ -312,6 +580,8 @@ inline fn Leg.bits_in(self, lane: LaneNumber) -> Bits {
 }
 
 inline fn Lanes.clock_before(self, leg: Size, lane: LaneNumber) -> BitClock {
+  proved require leg <= max_legs and @legs[leg].after.is_valid()
+
   @legs[leg].after.get(lane).clock()
 }
 
@@ -321,25 +591,59 @@ inline fn Lanes.join(
   edit clock: BitClock,
   lane: LaneNumber,
   legs: Size,
+  stride: Stride,
   gaps: [Gap],
   edit deframer: Deframer,
 ) -> Size {
+  spec from = lane * stride + if lane == 0 { 0 } else { leg_size * warm_up_legs }
+  spec to = lane * stride + leg_size * legs
+  require warm_up_legs <= legs <= max_legs, lane * stride + leg_size * legs <= gaps.size
+  proved require @are_true(legs, gaps, stride)
+  proved require deframer.size + bits_from(clock, gaps[from..to]).size <= framing.capacity
+  claim has_taken(clock, deframer, old clock, old deframer, gaps[from..to]) and result <= legs
+
+  start = lane * stride
   var first = if lane == 0 { 0 } else { warm_up_legs }
   while clock != @clock_before(first, lane) {
+    invariant from <= start + leg_size * first and first <= legs
+    invariant has_taken(
+      clock,
+      deframer,
+      old clock,
+      old deframer,
+      gaps[from..start + leg_size * first],
+    )
+
     if first == legs { return 0 }
-    clock.cross_all(gaps[leg_size * first..][..leg_size], edit deframer)
+    proof next_leg(old clock, gaps, from, start + leg_size * first, to)
+    clock.cross_all(gaps[start + leg_size * first..][..leg_size], edit deframer)
     first += 1
   }
 
   var used = 0
   for leg in first..legs {
+    invariant 0 <= used <= leg and @legs[leg].after.is_valid()
+    invariant has_taken(
+      @clock_before(leg, lane),
+      deframer,
+      old clock,
+      old deframer,
+      gaps[from..start + leg_size * leg],
+    )
+
+    proof next_leg(old clock, gaps, from, start + leg_size * leg, to)
+    prove @legs[leg + 1].is_true(
+      lane,
+      @clock_before(leg, lane),
+      leg_at(gaps, start + leg_size * leg),
+    )
     notes = @legs[leg + 1]
     if (notes.upset >> lane) & 1 == 0 {
       deframer.push(notes.bits_in(lane))
       used += 1
     } else {
       clock = @clock_before(leg, lane)
-      clock.cross_all(gaps[leg_size * leg..][..leg_size], edit deframer)
+      clock.cross_all(gaps[start + leg_size * leg..][..leg_size], edit deframer)
     }
   }
 

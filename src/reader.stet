@@ -17,9 +17,11 @@ pub type Reader {
   lanes: Lanes,
   deframer: Deframer,
   clock: BitClock,
-  count: Size = 0,
-  pub readonly elapsed: Size = 0,  // in samples
+  count: Int where 0 <= it <= max_crossings = 0,
+  elapsed: Size = 0,  // in samples
 }
+  // The deframer is emptied before a round begins, so it has room for the round's bits.
+  claim @count == 0 or @deframer.size < framing.max_rest
 
 pub inline fn Reader.new() -> Reader {
   Reader { detector: Detector(), lanes: Lanes(), deframer: Deframer(), clock: BitClock() }
@@ -28,15 +30,26 @@ pub inline fn Reader.new() -> Reader {
 // Takes the tape's next samples, and passes `found` good blocks. The latest wait for a `flush`.
 pub fn Reader.feed<E>(edit self, sound: [u8], found: fn(Block) fails E) {
   for batch in sound.chunks(2 * batch_size) {
+    if @is_full() { @flush(found) }
     @add_batch(batch)
-    if @count >= clock.round_size or @elapsed >= max_round_samples { @flush(found) }
   }
 }
 
 // Passes `found` the rest of the good blocks in the samples so far.
 pub fn Reader.flush<E>(edit self, found: fn(Block) fails E) {
-  @end_round()
+  claim if succeeds { @is_empty() }
+
   while @next_block() is some(good) { found(good) }
+}
+
+// Whether its blocks have to be taken before it can take more samples.
+pub fn Reader.is_full(self) -> Bool {
+  @count >= clock.round_size or @elapsed >= max_round_samples or @deframer.size >= framing.max_rest
+}
+
+// Whether it has no blocks waiting, as after a `flush`.
+pub fn Reader.is_empty(self) -> Bool {
+  @count == 0 and @elapsed == 0 and @deframer.size < framing.max_rest
 }
 
 // All that a reader keeps after a `flush`. Two with the same bookmark go on to read the same
@@ -44,37 +57,36 @@ pub fn Reader.flush<E>(edit self, found: fn(Block) fails E) {
 pub type Bookmark { memory: crossings.Memory, clock: BitClock, leftover: framing.Leftover }
 
 pub fn Reader.bookmark(self) -> Bookmark {
-  require @elapsed == 0
+  require @is_empty()
 
   Bookmark { memory: @detector.memory(), clock: @clock, leftover: @deframer.leftover() }
 }
 
 pub fn Reader.resume(edit self, bookmark: Bookmark) {
-  require @elapsed == 0
+  require @is_empty()
 
   @detector.resume(bookmark.memory)
   @clock = bookmark.clock
   @deframer.resume(bookmark.leftover)
 }
 
-// The reader's fixed arrays are all the memory that these three need.
-fn Reader.add_batch(edit self, batch: [u8]) {
+// The reader's fixed arrays are all the memory that these two need.
+pub fn Reader.add_batch(edit self, batch: [u8]) {
+  require batch.size <= 2 * batch_size
+  proved require not @is_full()
   claim never allocates
 
   @count += @detector.feed(batch, edit @gaps[@count..])
   @elapsed += batch.size / 2
 }
 
-fn Reader.end_round(edit self) {
+// Returns the next good block in the samples so far.
+pub fn Reader.next_block(edit self) -> Block? {
   claim never allocates
+  claim if result is none { @is_empty() }
 
-  _ = @lanes.run(edit @clock, @gaps[..@count], edit @deframer)
+  if @count > 0 { _ = @lanes.run(edit @clock, @gaps[..@count], edit @deframer) }
   (@count, @elapsed) = (0, 0)
-}
-
-fn Reader.next_block(edit self) -> Block? {
-  claim never allocates
-
   while @deframer.next() is some(frame) {
     if block.decode(frame) is some(good) { return good }
   }
