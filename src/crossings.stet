@@ -3,12 +3,8 @@
 // The filter is the mean of the last 10 samples, which is half a bit and evens out hiss, less the
 // mean of the last 320, which takes away any steady offset. It's worked out exactly, in integers,
 // and no step favors one sign. So an inverted tape has its crossings at the very same times.
-//
-// Times 320, each output is the one before it plus a step, which depends on just three samples:
-//
-//   step[n] = 31 * sound[n] - 32 * sound[n - 10] + sound[n - 320]
-//
-// crossings.tests has the plain version.
+part filter
+
 import masks
 
 // Times are in ticks.
@@ -38,14 +34,16 @@ pub const room_for_gaps = batch_size + 16
 const first_output = 16
 
 type Row = [i32; 16]
+type Sound = [i16; long_window + batch_size]
+type Outputs = [u8; 4 * (first_output + room_for_gaps)]
 type Count = Int where 0 <= it <= batch_size
 
 pub type Detector {
   // The long window before this batch, and then the batch.
-  sound: [i16; long_window + batch_size] = [0; long_window + batch_size],
+  sound: Sound = [0; long_window + batch_size],
   // The batch's outputs, behind the last one before it. They're i32s, but are kept as bytes so that
   // two can be copied at once.
-  filtered: [u8; 4 * (first_output + room_for_gaps)] = [0; 4 * (first_output + room_for_gaps)],
+  filtered: Outputs = [0; 4 * (first_output + room_for_gaps)],
   // For each crossing, the outputs on both sides of it, and the place in the batch of the second.
   sides: [u8; 8 * room_for_gaps] = [0; 8 * room_for_gaps],
   places: [i32; room_for_gaps] = [0; room_for_gaps],
@@ -135,7 +133,7 @@ simd fn Detector.find_crossings(edit self, size: Count) -> Count {
   for next in 0..groups + lag {
     if next < groups {
       start = group_size * next
-      signs = filter.run_group(@sound[start..], edit @filtered[4 * (first_output + start)..])
+      signs = filter.run_group(@sound, start, edit @filtered)
       in_batch = ~u64(0) >> max(start + group_size - size, 0)
       above[next] = masks.bitmask_x64(k => signs[k] > 0) & in_batch
       below[next] = masks.bitmask_x64(k => signs[k] < 0) & in_batch
@@ -212,89 +210,4 @@ simd fn Detector.time_crossings(edit self, count: Count, edit gaps: [Gap]) {
 
     for k in 0..16 { gaps[16 * row + k] = found[k] }
   }
-}
-
-// Adds up the steps, with a pair of samples in each lane. Outputs fit in 26 bits, so nothing wraps.
-type Filter {
-  odd: Row,  // The last row's outputs at its odd samples.
-  // The last row's sums of 1, 2, 4 and 8 pairs of steps. They're zero at the start of a batch,
-  // where `odd` is all the last output.
-  sums: [Row; 4] = [[0; 16]; 4],
-}
-
-// `sound` starts a long window before the group. Returns a number with the sign of each output.
-inline fn Filter.run_group(edit self, sound: [i16], edit outputs: [u8]) -> [i8; group_size] {
-  require sound.size >= long_window + group_size, outputs.size >= 4 * group_size
-
-  var rows = [[i32(0); 16]; 4], signs = [i8(0); group_size]
-  for half in 0..2 {
-    even = @run_row(sound[32 * half..])
-    for quarter in 0..2 {
-      for k in 0..16 {
-        pair = 8 * quarter + k / 2
-        rows[2 * half + quarter][k] = if k % 2 == 0 { even[pair] } else { @odd[pair] }
-      }
-    }
-  }
-
-  for row in 0..4 {
-    for k in 0..16 { outputs.store_le32(64 * row + 4 * k, u32.wrap(rows[row][k])) }
-  }
-
-  for k in 0..group_size { signs[k] = i8(rows[k / 16][k % 16].clamp(-128, 127)) }
-  signs
-}
-
-// Moves `odd` on by 32 samples, and returns the outputs at the even ones.
-inline fn Filter.run_row(edit self, sound: [i16]) -> Row {
-  var sum = plus_steps([0; 16], sound, both_steps)
-  for level in 0..4 {
-    earlier = replace(edit @sums[level], sum)
-    sum = plus_lanes_before(sum, earlier, 1 << level)
-  }
-
-  for k in 0..16 { @odd[k] = @odd[k] +% sum[k] }
-  plus_steps(@odd, sound, less_odd_step)
-}
-
-inline fn plus_lanes_before(row: Row, earlier: Row, by: Int) -> Row {
-  var sum = [i32(0); 16]
-  for k in 0..16 {
-    sum[k] = row[k] +% if k >= by { row[k - by] } else { earlier[16 + k - by] }
-  }
-
-  sum
-}
-
-// Where a step's three samples are, counting from the oldest, and their weights in each lane.
-const taps = [0, long_window - short_window, long_window]
-type Weights = [[i16; 32]; 3]
-const both_steps = weights(1, 1)
-const less_odd_step = weights(0, -1)
-
-fn weights(even: i16, odd: i16) -> Weights {
-  ratio = i16(long_window / short_window)
-  var rows = [[i16(0); 32]; 3]
-  for tap, weight in [1, -ratio, ratio - 1] {
-    for k in 0..32 {
-      rows[tap][k] = weight * if k % 2 == 0 { even } else { odd }
-    }
-  }
-
-  rows
-}
-
-inline fn plus_steps(row: Row, sound: [i16], by: Weights) -> Row {
-  var sum = copy row
-  for tap in 0..3 {
-    var samples = [i16(0); 32]
-    for k in 0..32 { samples[k] = sound[taps[tap] + k] }
-    for k in 0..16 {
-      even = i32(samples[2 * k]) * i32(by[tap][2 * k])
-      odd = i32(samples[2 * k + 1]) * i32(by[tap][2 * k + 1])
-      sum[k] = sum[k] +% (even +% odd)
-    }
-  }
-
-  sum
 }
