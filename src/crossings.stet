@@ -3,9 +3,7 @@
 // The filter is the mean of the last 10 samples, which is half a bit and evens out hiss, less the
 // mean of the last 320, which takes away any steady offset. It's worked out exactly, in integers,
 // and no step favors one sign. So an inverted tape has its crossings at the very same times.
-part filter
-
-import masks
+part filter, flips
 
 // Times are in ticks.
 pub const ticks_per_sample = 4096
@@ -23,10 +21,6 @@ pub const batch_size = 2048  // in samples
 const group_size = 64
 const groups_per_batch = batch_size / group_size
 
-// Crossings are copied out this many at a time, without asking how many there are. That's all that
-// a group of a good tape has.
-const slots = 7
-
 // Rows of 16 gaps are written whole, so a batch needs this much room for its own.
 pub const room_for_gaps = batch_size + 16
 
@@ -36,6 +30,7 @@ const first_output = 16
 type Row = [i32; 16]
 type Sound = [i16; long_window + batch_size]
 type Outputs = [u8; 4 * (first_output + room_for_gaps)]
+type Times = [i32; 16 + room_for_gaps]
 type Count = Int where 0 <= it <= batch_size
 
 pub type Detector {
@@ -44,17 +39,25 @@ pub type Detector {
   // The batch's outputs, behind the last one before it. They're i32s, but are kept as bytes so that
   // two can be copied at once.
   filtered: Outputs = [0; 4 * (first_output + room_for_gaps)],
-  // For each crossing, the outputs on both sides of it, and the place in the batch of the second.
-  sides: [u8; 8 * room_for_gaps] = [0; 8 * room_for_gaps],
-  places: [i32; room_for_gaps] = [0; room_for_gaps],
+  found: Found = Found {},
   // The time of the last crossing before this batch, and then those of the batch's own.
-  times: [i32; 16 + room_for_gaps] = [0; 16 + room_for_gaps],
+  times: Times = [0; 16 + room_for_gaps],
   quiet: Gap = 0,  // How long it's been since the last crossing.
   // Whether the last output that wasn't zero was positive.
   is_above: Bool? = none,
 }
+  claim is_consistent(@sound, stored_output(@filtered, 0), @is_above)
 
-pub inline fn Detector.new() -> Detector { Detector {} }
+// The output is that of the long window, which is silent until the tape's first sound.
+spec fn is_consistent(sound: [i16], output: i32, is_above: Bool?) -> Bool {
+  output == output_at(sound, 0)
+    and (is_above is not none or every at in 0..long_window { sample_at(sound, at) == 0 })
+}
+
+pub inline fn Detector.new() -> Detector {
+  proof silence_is_zero([i16(0); long_window + batch_size], 0)
+  Detector {}
+}
 
 // Takes the tape's next samples, as a WAV file has them, and returns how many crossings they have.
 // The gap before each goes in `gaps`. How the tape is cut into calls makes no difference.
@@ -62,152 +65,160 @@ pub fn Detector.feed(edit self, batch: [u8], edit gaps: [Gap]) -> Count {
   require batch.size <= 2 * batch_size, gaps.size >= room_for_gaps
 
   size = batch.size / 2
-  @load(batch)
+  spec earlier = @sound
+  load(batch, edit @sound)
+  proof same_output(earlier, 0, @sound, 0)
 
   // The tape's first sound is a crossing, whichever way it goes.
-  if @is_above is none
-      and @sound[long_window..][..size].first_where(sample => sample != 0) is some(first) {
-    @is_above = first < 0
+  first = @sound[long_window..][..size].first_where(sample => sample != 0)
+  was_above = (@is_above else first.map(sample => sample < 0)) else {
+    @quiet = i32(min(Int(@quiet) + size * ticks_per_sample, longest_gap))
+    return 0
   }
 
-  count = if @is_above is none { 0 } else { @find_crossings(size) }
+  (count, is_above) = @found.find(@sound, size, was_above, edit @filtered)
   @times[15] = -@quiet
-  @time_crossings(count, edit gaps)
+  @found.time(count, edit @times)
+  subtract(@times, count, edit gaps)
   @quiet = i32((size * ticks_per_sample - Int(@times[15 + count])).clamp(0, longest_gap))
-  if @is_above is not none {
-    @sound.copy_items(size, 0, long_window)
-    @filtered.copy_items(4 * (first_output - 1 + size), 4 * (first_output - 1), 4)
-  }
+  @is_above = is_above
 
+  spec heard = @sound
+  @sound.copy_items(size, 0, long_window)
+  proof same_output(heard, size, @sound, 0)
+  store_first_output(stored_output(@filtered, size), edit @filtered)
   count
 }
 
 // All that a detector keeps from one batch to the next.
-pub data Memory { sound: [i16; long_window], output: u32, quiet: Gap, is_above: Bool? }
+pub type Memory { sound: [i16; long_window], output: i32, quiet: Gap, is_above: Bool? }
+  claim is_consistent(@sound, @output, @is_above)
 
 pub fn Detector.memory(self) -> Memory {
   var sound = [i16(0); long_window]
   sound.copy_from(@sound[..long_window])
-  Memory {
-    sound,
-    output: @filtered.load_le32(4 * (first_output - 1)),
-    quiet: @quiet,
-    is_above: @is_above,
-  }
+  proof same_output(@sound, 0, sound, 0)
+  Memory { sound, output: stored_output(@filtered, 0), quiet: @quiet, is_above: @is_above }
 }
 
 pub fn Detector.resume(edit self, memory: Memory) {
   @sound[..long_window].copy_from(memory.sound)
-  @filtered.store_le32(4 * (first_output - 1), memory.output)
+  proof same_output(memory.sound, 0, @sound, 0)
+  store_first_output(memory.output, edit @filtered)
   (@quiet, @is_above) = (memory.quiet, memory.is_above)
 }
 
-simd fn Detector.load(edit self, batch: [u8]) {
-  require batch.size <= 2 * batch_size
+// A WAV file has two bytes for each sample.
+inline fn sample_in(bytes: [u8], at: Size) -> i16 {
+  require 2 * at + 2 <= bytes.size
 
-  // The lowest sample has no opposite, so it counts as the one that has.
+  i16.wrap(bytes.load_le16(2 * at))
+}
+
+// The lowest sample has no opposite, so it counts as the one that has.
+inline fn clipped(sample: i16) -> i16 { max(sample, -32_767) }
+
+spec fn has_loaded(sound: Sound, earlier: Sound, batch: [u8], done: Int) -> Bool {
+  2 * done <= batch.size <= 2 * batch_size
+    and (every at in 0..long_window { sound[at] == earlier[at] })
+    and every at in 0..done { sound[long_window + at] == clipped(sample_in(batch, at)) }
+}
+
+simd fn load(batch: [u8], edit sound: Sound) {
+  require batch.size <= 2 * batch_size
+  claim has_loaded(sound, old sound, batch, batch.size / 2)
+
   var done = 0
   while 2 * done + 64 <= batch.size {
+    invariant 0 <= done and has_loaded(sound, old sound, batch, done)
+
     var row = [i16(0); 32]
+    for k in 0..32 { row[k] = clipped(sample_in(batch, done + k)) }
     for k in 0..32 {
-      row[k] = max(i16.wrap(batch.load_le16(2 * done + 2 * k)), -32_767)
+      invariant has_loaded(sound, old sound, batch, done + k)
+
+      sound[long_window + done + k] = row[k]
     }
 
-    for k in 0..32 { @sound[long_window + done + k] = row[k] }
     done += 32
   }
 
-  for i in done..batch.size / 2 {
-    @sound[long_window + i] = max(i16.wrap(batch.load_le16(2 * i)), -32_767)
-  }
-}
+  for at in done..batch.size / 2 {
+    invariant has_loaded(sound, old sound, batch, at)
 
-// Filters each group with vectors, and meanwhile copies out the crossings of an earlier one, which
-// keeps the rest of the processor busy.
-simd fn Detector.find_crossings(edit self, size: Count) -> Count {
-  lag = 2
-  groups = size.ceil_div(group_size)
-  var filter = Filter { odd: [i32.wrap(@filtered.load_le32(4 * (first_output - 1))); 16] }
-  var above = [u64(0); groups_per_batch], below = [u64(0); groups_per_batch]
-  var side = u64(@is_above == true), count = 0
-  for next in 0..groups + lag {
-    if next < groups {
-      start = group_size * next
-      signs = filter.run_group(@sound, start, edit @filtered)
-      in_batch = ~u64(0) >> max(start + group_size - size, 0)
-      above[next] = masks.bitmask_x64(k => signs[k] > 0) & in_batch
-      below[next] = masks.bitmask_x64(k => signs[k] < 0) & in_batch
-    }
-
-    if next >= lag {
-      group = next - lag
-      high = stays_above(above[group], below[group], side)
-      flips = high ^ ((high <<% 1) | side)
-      side = high >> 63
-      @copy_out(flips, group_size * group, count)
-      count += flips.count_ones()
-    }
-  }
-
-  @is_above = side == 1
-  count
-}
-
-// Returns `above`, along with each zero whose last output that wasn't zero was positive. `before`
-// is 1 if that's so of the group's start. Adding 1 at the start of a run of zeros clears the whole
-// run.
-inline fn stays_above(above: u64, below: u64, before: u64) -> u64 {
-  zeros = ~(above | below)
-  above | (zeros & ~(zeros +% ((above <<% 1) | before)))
-}
-
-inline fn Detector.copy_out(edit self, flips: u64, start: Int, count: Int) {
-  outputs = @filtered[4 * (first_output - 1 + start)..][..4 * (group_size + 2)]
-  var left = flips, at = count
-  loop {
-    edit sides = @sides[8 * at..][..8 * slots]
-    edit places = @places[at..][..slots]
-    for slot in 0..slots {
-      k = masks.first_set_bit(left)
-      sides.store_le64(8 * slot, outputs.load_le64(4 * k))
-      places[slot] = i32(start + k)
-      left = masks.clear_first_set_bit(left)
-    }
-
-    if left == 0 { break }
-    at += slots
+    sound[long_window + at] = clipped(sample_in(batch, at))
   }
 }
 
 // A crossing is where the straight line between its two outputs is zero, rounded down to a tick.
-simd fn Detector.time_crossings(edit self, count: Count, edit gaps: [Gap]) {
-  require gaps.size >= room_for_gaps
+// The first is `near` from zero, and `step` from the second.
+inline fn ticks_to_zero(near: i32, step: i32) -> i32 {
+  claim 0 <= result <= ticks_per_sample
+
+  // A step is under 2^21, so these floats are exact. The quotient may be rounded up to a whole
+  // number, which the remainder shows. Only junk can clamp.
+  part = F32(near) * F32(ticks_per_sample)
+  ticks = i32((part / F32(step)).to_int_clamped(0, ticks_per_sample))
+  is_over = F32(ticks).mul_add(-F32(step), part) < 0.0
+  max(ticks - i32(is_over), 0)
+}
+
+// Only the junk in a row's spare slots can wrap.
+inline fn Crossing.time(self) -> i32 {
+  step = @before -% @after
+  @place *% ticks_per_sample +% ticks_to_zero(max(@before, 0 -% @before), max(step, 0 -% step))
+}
+
+simd fn Found.time(self, count: Count, edit times: Times) {
+  claim times[15] == (old times)[15] and every at in 0..count { times[16 + at] == @get(at).time() }
 
   for row in 0..count.ceil_div(16) {
-    var sides = [i32(0); 32], before = [F32(0); 16], after = [F32(0); 16], found = [i32(0); 16]
+    invariant times[15] == (old times)[15]
+      and every at in 0..16 * row { times[16 + at] == @get(at).time() }
+
+    var sides = [i32(0); 32], found = [i32(0); 16]
     for k in 0..32 { sides[k] = i32.wrap(@sides.load_le32(128 * row + 4 * k)) }
-    for k in 0..16 { before[k] = F32(sides[2 * k]) }
-    for k in 0..16 { after[k] = F32(sides[2 * k + 1]) }
-
-    // A step is under 2^21, so these floats are exact. The quotient may be rounded up to a whole
-    // number, which the remainder shows. Only the spare slots after `count` can clamp or wrap.
     for k in 0..16 {
-      part = before[k].abs() * F32(ticks_per_sample)
-      step = (before[k] - after[k]).abs()
-      ticks = i32((part / step).to_int_clamped(0, ticks_per_sample))
-      is_over = F32(ticks).mul_add(-step, part) < 0.0
-      found[k] = @places[16 * row + k] *% ticks_per_sample +% ticks -% i32(is_over)
+      invariant every j in 0..k { found[j] == @get(16 * row + j).time() }
+
+      crossing = Crossing {
+        place: @places[16 * row + k],
+        before: sides[2 * k],
+        after: sides[2 * k + 1],
+      }
+
+      prove crossing == @get(16 * row + k)
+      found[k] = crossing.time()
     }
 
-    for k in 0..16 { @times[16 + 16 * row + k] = found[k] }
+    for k in 0..16 {
+      invariant times[15] == (old times)[15]
+        and every at in 0..16 * row + k { times[16 + at] == @get(at).time() }
+
+      times[16 + 16 * row + k] = found[k]
+    }
   }
+}
+
+inline fn gap_before(times: Times, at: Int) -> Gap {
+  require 0 <= at < room_for_gaps
+
+  (times[16 + at] -% times[15 + at]).clamp(0, longest_gap)
+}
+
+simd fn subtract(times: Times, count: Count, edit gaps: [Gap]) {
+  require gaps.size >= room_for_gaps
+  claim every at in 0..count { gaps[at] == gap_before(times, at) }
 
   for row in 0..count.ceil_div(16) {
-    var found: [Gap; 16] = [0; 16]
-    for k in 0..16 {
-      found[k] = (@times[16 + 16 * row + k] -% @times[15 + 16 * row + k]).clamp(0, longest_gap)
-    }
+    invariant every at in 0..16 * row { gaps[at] == gap_before(times, at) }
 
-    for k in 0..16 { gaps[16 * row + k] = found[k] }
+    var found: [Gap; 16] = [0; 16]
+    for k in 0..16 { found[k] = gap_before(times, 16 * row + k) }
+    for k in 0..16 {
+      invariant every at in 0..16 * row + k { gaps[at] == gap_before(times, at) }
+
+      gaps[16 * row + k] = found[k]
+    }
   }
 }

@@ -39,6 +39,12 @@ inline fn stored_output(outputs: Outputs, done: Int) -> i32 {
   i32.wrap(outputs.load_le32(4 * (first_output - 1 + done)))
 }
 
+inline fn store_first_output(output: i32, edit outputs: Outputs) {
+  claim stored_output(outputs, 0) == output
+
+  outputs.store_le32(4 * (first_output - 1), u32.wrap(output))
+}
+
 spec fn has_outputs(outputs: Outputs, sound: Sound, done: Int) -> Bool {
   done <= batch_size and every n in 0..done + 1 { stored_output(outputs, n) == output_at(sound, n) }
 }
@@ -298,4 +304,48 @@ proof fn sums_double(row: Row, earlier: Row, sound: Sound, start: Int, pairs: In
     has_sums(row, sound, start, pairs),
     has_sums(earlier, sound, start - 32, pairs)
   claim has_sums(plus_lanes_before(row, earlier, pairs), sound, start, 2 * pairs)
+}
+
+// Two windows with the same samples, or with opposite ones, have sums to match.
+proof fn sums_match(these: [i16], from: Int, those: [i16], other: Int, count: Int, sign: Int) {
+  require sign == 1 or sign == -1 or sign == 0
+  require every at in from..from + count {
+    sample_at(these, at) == sign * sample_at(those, at - from + other)
+  }
+
+  claim sum_of(these, from, count) == sign * sum_of(those, other, count)
+
+  if count > 0 { sums_match(these, from, those, other, count - 1, sign) }
+}
+
+proof fn outputs_match(these: [i16], from: Int, those: [i16], other: Int, sign: Int) {
+  require sign == 1 or sign == -1 or sign == 0
+  require every at in from..from + long_window {
+    sample_at(these, at) == sign * sample_at(those, at - from + other)
+  }
+
+  claim output_at(these, from) == sign * output_at(those, other)
+
+  spec short = long_window - short_window
+  sums_match(these, from, those, other, long_window, sign)
+  sums_match(these, from + short, those, other + short, short_window, sign)
+}
+
+proof fn same_output(these: [i16], from: Int, those: [i16], other: Int) {
+  require 0 <= from <= these.size - long_window, 0 <= other <= those.size - long_window
+  require these[from..from + long_window] == those[other..other + long_window]
+  claim output_at(these, from) == output_at(those, other)
+
+  prove every at in from..from + long_window { these[at] == those[at - from + other] } by {
+    prove these[from..from + long_window][at - from] == those[other..other + long_window][at - from]
+  }
+
+  outputs_match(these, from, those, other, 1)
+}
+
+proof fn silence_is_zero(sound: [i16], from: Int) {
+  require every at in from..from + long_window { sample_at(sound, at) == 0 }
+  claim output_at(sound, from) == 0
+
+  outputs_match(sound, from, sound, from, 0)
 }
