@@ -3,7 +3,9 @@
 // The filter is the mean of the last 10 samples, which is half a bit and evens out hiss, less the
 // mean of the last 320, which takes away any steady offset. It's worked out exactly, in integers,
 // and no step favors one sign. So an inverted tape has its crossings at the very same times.
-part filter, flips
+must not panic
+
+part filter, flips, proofs/crossings
 
 // Times are in ticks.
 pub const ticks_per_sample = 4096
@@ -33,6 +35,50 @@ type Outputs = [u8; 4 * (first_output + room_for_gaps)]
 type Times = [i32; 16 + room_for_gaps]
 type Count = Int where 0 <= it <= batch_size
 
+// The plain version, for claims, takes one sample at a time. This is all that it keeps.
+pub spec data State { window: List<i16>, is_above: Bool?, quiet: Gap }
+  where window.size == long_window
+
+pub spec fn blank() -> State {
+  claim every sample in result.window { sample == 0 }
+
+  State { window: range_list(0, long_window).map(_ => i16(0)), is_above: none, quiet: 0 }
+}
+
+spec fn State.hear(self, sample: i16) -> (State, [Gap]) {
+  window = @window[1..] + [clipped(sample)]
+  (before, after) = (output_at(@window, 0), output_at(window, 0))
+  if after == 0 or @is_above == (after > 0) {
+    quiet = i32(min(@quiet + ticks_per_sample, longest_gap))
+    return (State { window, is_above: @is_above, quiet }, [])
+  }
+
+  ticks = ticks_to_zero(i32(before.abs()), i32((before - after).abs()))
+  next = State { window, is_above: after > 0, quiet: i32(ticks_per_sample - ticks) }
+  (next, [i32(min(@quiet + ticks, longest_gap))])
+}
+
+pub spec fn state_after(state: State, samples: [i16]) -> State {
+  last = samples.last() else return state
+  state_after(state, samples[..samples.size - 1]).hear(last).0
+}
+
+pub spec fn gaps_from(state: State, samples: [i16]) -> [Gap] {
+  last = samples.last() else return []
+  earlier = samples[..samples.size - 1]
+  gaps_from(state, earlier) + state_after(state, earlier).hear(last).1
+}
+
+pub spec fn samples_in(bytes: [u8]) -> [i16] {
+  claim result.size == bytes.size / 2
+  claim every at in 0..result.size {
+    result[at] == i16.wrap(bytes[2 * at] + 256 * Int(bytes[2 * at + 1]))
+  }
+
+  range_list(0, bytes.size / 2)
+    .map(at => i16.wrap(Int(bytes.get(2 * at) else 0) + 256 * Int(bytes.get(2 * at + 1) else 0)))
+}
+
 pub type Detector {
   // The long window before this batch, and then the batch.
   sound: Sound = [0; long_window + batch_size],
@@ -54,7 +100,13 @@ spec fn is_consistent(sound: [i16], output: i32, is_above: Bool?) -> Bool {
     and (is_above is not none or every at in 0..long_window { sample_at(sound, at) == 0 })
 }
 
+pub spec fn Detector.state(self) -> State {
+  State { window: @sound[..long_window], is_above: @is_above, quiet: @quiet }
+}
+
 pub inline fn Detector.new() -> Detector {
+  claim result.state() == blank()
+
   proof silence_is_zero([i16(0); long_window + batch_size], 0)
   Detector {}
 }
@@ -64,23 +116,41 @@ pub inline fn Detector.new() -> Detector {
 pub fn Detector.feed(edit self, batch: [u8], edit gaps: [Gap]) -> Count {
   require batch.size <= 2 * batch_size, gaps.size >= room_for_gaps
 
+  // It gives just what the plain version does, so nothing but its state carries over.
+  claim @state() == state_after((old self).state(), samples_in(batch))
+  claim gaps[..result] == gaps_from((old self).state(), samples_in(batch))
+
+  spec (start, samples) = (@state(), samples_in(batch))
   size = batch.size / 2
   spec earlier = @sound
   load(batch, edit @sound)
   proof same_output(earlier, 0, @sound, 0)
+  prove every at in 0..size { @sound[long_window + at] == clipped(samples[at]) }
 
   // The tape's first sound is a crossing, whichever way it goes.
-  first = @sound[long_window..][..size].first_where(sample => sample != 0)
-  was_above = (@is_above else first.map(sample => sample < 0)) else {
+  first = @sound[long_window..][..size].find_where(sample => sample != 0)
+  was_above = (@is_above else first.map(at => @sound[long_window + at] < 0)) else {
+    proof silence_goes_on(start, samples)
     @quiet = i32(min(Int(@quiet) + size * ticks_per_sample, longest_gap))
     return 0
   }
+
+  proof if @is_above is none and first is some(at) { first_sound_crosses(start, samples, at) }
 
   (count, is_above) = @found.find(@sound, size, was_above, edit @filtered)
   @times[15] = -@quiet
   @found.time(count, edit @times)
   subtract(@times, count, edit gaps)
-  @quiet = i32((size * ticks_per_sample - Int(@times[15 + count])).clamp(0, longest_gap))
+  proof batch_is_heard(
+    State { ..start, is_above: was_above },
+    samples,
+    Batch { sound: @sound, size, was_above },
+    @found,
+    @times,
+    gaps,
+    size,
+  )
+  @quiet = i32(min(size * ticks_per_sample - Int(@times[15 + count]), longest_gap))
   @is_above = is_above
 
   spec heard = @sound
@@ -94,7 +164,13 @@ pub fn Detector.feed(edit self, batch: [u8], edit gaps: [Gap]) -> Count {
 pub type Memory { sound: [i16; long_window], output: i32, quiet: Gap, is_above: Bool? }
   claim is_consistent(@sound, @output, @is_above)
 
+pub spec fn Memory.state(self) -> State {
+  State { window: @sound[..], is_above: @is_above, quiet: @quiet }
+}
+
 pub fn Detector.memory(self) -> Memory {
+  claim result.state() == @state()
+
   var sound = [i16(0); long_window]
   sound.copy_from(@sound[..long_window])
   proof same_output(@sound, 0, sound, 0)
@@ -102,6 +178,8 @@ pub fn Detector.memory(self) -> Memory {
 }
 
 pub fn Detector.resume(edit self, memory: Memory) {
+  claim @state() == memory.state()
+
   @sound[..long_window].copy_from(memory.sound)
   proof same_output(memory.sound, 0, @sound, 0)
   store_first_output(memory.output, edit @filtered)
