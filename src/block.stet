@@ -64,6 +64,8 @@ pub fn encode(block: Block) -> Frame {
 
 // Returns none if the checksum is wrong, or if a field holds what no recorder would write.
 pub fn decode(frame: Frame) -> Block? {
+  claim never panics
+  claim terminates
   claim if result is some(block) { holds(frame, block) and passes_check(frame) }
   claim every block: Block {
     if holds(frame, block) and passes_check(frame) { result == block }

@@ -2,6 +2,8 @@
 //
 // A lead-in sets the clock going. From then on, each crossing is taken for whichever is nearer, a
 // bit's boundary or its middle, and how early or late it came corrects the clock's phase and speed.
+must not panic
+
 part lanes, proofs/clock
 
 import ./crossings { Gap, longest_gap, ticks_per_sample }

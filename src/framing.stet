@@ -150,7 +150,8 @@ pub type Deframer {
   searched: Place = 0,  // No frame that's still to be found has zeros that count before this.
   bits: ProofOnly<List<Bool>> = proof_only([]),
 }
-  claim @bits.size == @size and (@searched == 0 or @searched + enough_zeros <= @size)
+  claim @bits.size == @size
+    and (@searched == 0 or (@searched + enough_zeros <= @size and @size >= max_rest))
   claim holds(@words, @size / 64, @bits)
   claim every k in 0..64 { has_bit(@last_word, k) == is_one(@bits, @size / 64 * 64 + k) }
 
@@ -260,11 +261,9 @@ pub spec fn Leftover.bits(self) -> [Bool] {
   range_list(0, @size).map(at => bit_in(@words, at))
 }
 
-pub spec fn Deframer.is_drained(self) -> Bool { @size == @pending().size < max_rest }
-
 pub fn Deframer.leftover(self) -> Leftover {
   require @size < max_rest
-  claim if @is_drained() { result.bits() == @pending() }
+  claim result.bits() == @pending()
 
   var words = [u64(0); leftover_words]
   for word in 0..@size / 64 { words[word] = @words[word] }
@@ -273,7 +272,7 @@ pub fn Deframer.leftover(self) -> Leftover {
 }
 
 pub fn Deframer.resume(edit self, leftover: Leftover) {
-  claim @pending() == leftover.bits() and @is_drained()
+  claim @pending() == leftover.bits() and @size < max_rest
 
   @words[..leftover_words].copy_from(leftover.words)
   (@size, @searched, @last_word) = (leftover.size, 0, leftover.words[leftover.size / 64])

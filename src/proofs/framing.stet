@@ -87,6 +87,23 @@ pub proof fn frames_join(first: [Bool], second: [Bool]) {
   prove (first + second)[open..] == rest_of(first) + second
 }
 
+// A few bits hold no frame, and searching their rest again changes nothing.
+pub proof fn rest_is_idle(bits: [Bool]) {
+  claim rest_of(rest_of(bits)) == rest_of(bits) and frames_in(rest_of(bits)) == []
+  claim if bits.size < max_rest { frames_in(bits) == [] }
+
+  shifted(bits, first_open(bits, 0), 0)
+  if bits.size < max_rest { too_short(bits, 0) }
+}
+
+proof fn too_short(bits: [Bool], at: Int) {
+  require bits.size < max_rest
+  decreases bits.size - at
+  claim frames_from(bits, at) == []
+
+  if not is_open(bits, at) { too_short(bits, at + 1) }
+}
+
 proof fn extended(first: [Bool], second: [Bool], at: Int) {
   require 0 <= at <= first.size
   decreases first.size - at
