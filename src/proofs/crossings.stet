@@ -106,3 +106,58 @@ proof fn time_is_exact(crossing: Crossing, place: Int, from: Int, to: Int) {
   claim crossing.time()
     == place * ticks_per_sample + ticks_to_zero(i32(from.abs()), i32((from - to).abs()))
 }
+
+// One sound is the other upside down. The lowest sample has no opposite, so it becomes the highest.
+pub spec fn is_inverse(sound: [i16], inverted: [i16]) -> Bool {
+  sound.size == inverted.size
+    and every at in 0..sound.size { max(inverted[at], -32_767) == -Int(max(sound[at], -32_767)) }
+}
+
+spec fn State.is_opposite(self, other: State) -> Bool {
+  @quiet == other.quiet
+    and (if @is_above is some(side) {
+      other.is_above == (not side)
+    } else {
+      other.is_above is none
+    })
+    and every at in 0..long_window { other.window[at] == -Int(@window[at]) }
+}
+
+pub proof fn inverse_has_same_gaps(sound: [i16], inverted: [i16]) {
+  require is_inverse(sound, inverted)
+  claim gaps_from(blank(), inverted) == gaps_from(blank(), sound)
+
+  stays_opposite(sound, inverted)
+}
+
+proof fn stays_opposite(sound: [i16], inverted: [i16]) {
+  require is_inverse(sound, inverted)
+  claim state_after(blank(), sound).is_opposite(state_after(blank(), inverted))
+  claim gaps_from(blank(), inverted) == gaps_from(blank(), sound)
+
+  if sound.size > 0 {
+    spec last = sound.size - 1
+    stays_opposite(sound[..last], inverted[..last])
+    hears_opposite(
+      state_after(blank(), sound[..last]),
+      state_after(blank(), inverted[..last]),
+      sound[last],
+      inverted[last],
+    )
+  }
+}
+
+proof fn hears_opposite(state: State, other: State, sample: i16, inverted: i16) {
+  require state.is_opposite(other), clipped(inverted) == -Int(clipped(sample))
+  claim state.hear(sample).0.is_opposite(other.hear(inverted).0)
+  claim state.hear(sample).1 == other.hear(inverted).1
+
+  outputs_match(other.window, 0, state.window, 0, -1)
+  outputs_match(
+    other.window[1..] + [clipped(inverted)],
+    0,
+    state.window[1..] + [clipped(sample)],
+    0,
+    -1,
+  )
+}

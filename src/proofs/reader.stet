@@ -1,6 +1,14 @@
 // Lemmas about the plain version of the reader.
 part of reader
 
+// Inverting a tape changes none of the blocks that are read from it, however worn it is.
+pub proof fn polarity_changes_nothing(tape: [i16], inverted: [i16]) {
+  require crossings.is_inverse(tape, inverted)
+  claim blocks_from(blank(), inverted) == blocks_from(blank(), tape)
+
+  crossings.inverse_has_same_gaps(tape, inverted)
+}
+
 // It makes no difference where the tape is cut.
 pub proof fn tapes_join(state: State, first: [i16], second: [i16]) {
   spec middle = state_after(state, first)
