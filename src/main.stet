@@ -209,6 +209,7 @@ fn read_on_cores(tape: wav.Stored, edit tally: Tally, edit text: Output) {
     )
   }
 
+  if done.joiner.position != tape.sample_count { panic("the sections cover the tape") }
   tally = done.tally
 }
 

@@ -125,7 +125,7 @@ pub fn Reader.flush<E>(edit self, found: fn(Block) fails E) {
 }
 
 // A claim can name this function's calls, as it can't a closure's.
-pub fn hand_over<E>(good: Block, found: fn(Block) fails E) { found(good) }
+fn hand_over<E>(good: Block, found: fn(Block) fails E) { found(good) }
 
 // Whether its blocks have to be taken before it can take more samples.
 pub fn Reader.is_full(self) -> Bool {
