@@ -25,6 +25,11 @@ answers() {
   "$PROGRAM" read - < fresh.wav 2> report | cmp - saved
   "$PROGRAM" read fresh.wav -o /dev/stdout 2> report | cmp - saved
 
+  # While one core waits to print, the others get as far ahead as they can.
+  for cores in 2 3 8; do
+    STET_CORES=$cores "$PROGRAM" read fresh.wav 2> report | { sleep 0.3; cat; } | cmp - saved
+  done
+
   # A named pipe is written in another way than a file or standard output is.
   mkfifo pipe
   "$PROGRAM" read fresh.wav -o pipe 2> report &
@@ -33,6 +38,14 @@ answers() {
   "$PROGRAM" age fresh.wav -o pipe &
   cmp pipe fresh.wav
   wait $!
+
+  # Printing that's lost is reported, on one core or on several.
+  for tape in fresh.wav -; do
+    code=0
+    cat fresh.wav | "$PROGRAM" read $tape > /dev/full 2> report || code=$?
+    [ $code = 2 ]
+    grep -q 'the disk is full' report
+  done
 
   echo fresh
   describe fresh.wav
