@@ -1,6 +1,7 @@
 // The command line. Only this module, wav and output touch files.
 import cli
 import cores
+import file_changes
 import io
 import system
 import ./block { Block }
@@ -59,10 +60,26 @@ Age is cli.Cli {
 Read is cli.Cli { out as "-o --out PATTERNS" }
 Survey is cli.Cli
 
+// Every output goes through `save_or_print`, and only after it's been told apart from the input.
+claim before output.save_or_print(out, _) {
+  any refuse_to_overwrite(_, checked) returned _ { checked == out }
+}
+
+claim never uses files except [
+  files.read,
+  output.save_or_print,
+  file_changes.Writer.add,
+  file_changes.Writer.flush,
+]
+
 // Something is wrong with what the user asked for, so the command can't run.
 type Refusal { message: Text }
 
 fn refuse_to_overwrite(input: Path?, out: Path?) {
+  claim if succeeds and input is some(from) and out is some(to) {
+    io.is_same_file(from, to) returned false
+  }
+
   if input is some(from) and out is some(to) and io.is_same_file(from, to) {
     fail Refusal { message: "the output would overwrite the input" }
   }
@@ -160,6 +177,17 @@ fn report_lost(gap: Gap?) {
 }
 
 fn give_back(good: Block, edit tally: Tally, edit text: Output) {
+  // A pattern is printed just when the tally admits its block, and the gap before it is reported.
+  claim before notation.write(shown, _) {
+    shown == good.pattern and last Tally.admit(_, admitted) returned :next(_) and admitted == good
+  }
+
+  claim if succeeds {
+    notation.write.calls.size == tally.recovered - old tally.recovered
+  }
+
+  claim after Tally.admit(_, _) returned :next(gap) { report_lost(gap) called }
+
   :next(lost_before) = tally.admit(good) else return
   report_lost(lost_before)
   if tally.recovered > 1 { text.write("\n") }

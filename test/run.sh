@@ -37,5 +37,19 @@ expect_text err 'lost blocks 3 to 5'
 expect_exit 2 "$PROGRAM" record missing -o tape.wav
 expect_text err 'no such file or folder'
 
+# No command overwrites its input, by whatever name.
+cp "$beats" beats
+cp tape.wav kept.wav
+for link in 'ln' 'ln -s'; do
+  for command in 'record beats' 'age tape.wav' 'read tape.wav'; do
+    $link "${command#* }" other_name
+    expect_exit 2 "$PROGRAM" $command -o other_name
+    expect_text err 'the output would overwrite the input'
+    rm other_name
+  done
+done
+cmp beats "$beats"
+cmp tape.wav kept.wav
+
 expect_exit 0 "$PROGRAM" --help
 expect_text out usage
