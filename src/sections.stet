@@ -187,6 +187,8 @@ pub fn Joiner.join<E>(
         given: blocks_from(@bookmark.state(), ahead.heard)[..at],
       }
 
+      // Every block of a reading that's used was kept.
+      prove at < max_blocks and ahead.blocks[at] is not none
       give(ahead.blocks[at] else panic("a block was kept"), edit part, found)
     }
   } else {
