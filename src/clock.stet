@@ -188,7 +188,6 @@ fn BitClock.cross_all(edit self, gaps: [Gap], edit deframer: Deframer) {
     invariant has_taken(self, deframer, old self, old deframer, gaps[..at])
 
     proof taken_in_parts(old self, gaps, at + 1, gaps.size)
-    prove gaps[..at + 1][..at] == gaps[..at]
     (clock, bits) = @cross(gap)
     deframer.push(bits)
     self = clock
@@ -199,9 +198,5 @@ fn BitClock.cross_all(edit self, gaps: [Gap], edit deframer: Deframer) {
 fn BitClock.skip_all(edit self, gaps: [Gap]) {
   claim self == clock_after(old self, gaps)
 
-  for at, gap in gaps {
-    invariant self == clock_after(old self, gaps[..at])
-
-    self = @cross(gap).0
-  }
+  for gap in gaps { self = @cross(gap).0 }
 }

@@ -107,7 +107,6 @@ pub spec fn Detector.state(self) -> State {
 pub inline fn Detector.new() -> Detector {
   claim result.state() == blank()
 
-  proof silence_is_zero([i16(0); long_window + batch_size], 0)
   Detector {}
 }
 
@@ -125,7 +124,6 @@ pub fn Detector.feed(edit self, batch: [u8], edit gaps: [Gap]) -> Count {
   spec earlier = @sound
   load(batch, edit @sound)
   proof same_output(earlier, 0, @sound, 0)
-  prove every at in 0..size { @sound[long_window + at] == clipped(samples[at]) }
 
   // The tape's first sound is a crossing, whichever way it goes.
   first = @sound[long_window..][..size].find_where(sample => sample != 0)
@@ -173,7 +171,6 @@ pub fn Detector.memory(self) -> Memory {
 
   var sound = [i16(0); long_window]
   sound.copy_from(@sound[..long_window])
-  proof same_output(@sound, 0, sound, 0)
   Memory { sound, output: stored_output(@filtered, 0), quiet: @quiet, is_above: @is_above }
 }
 
@@ -181,7 +178,6 @@ pub fn Detector.resume(edit self, memory: Memory) {
   claim @state() == memory.state()
 
   @sound[..long_window].copy_from(memory.sound)
-  proof same_output(memory.sound, 0, @sound, 0)
   store_first_output(memory.output, edit @filtered)
   (@quiet, @is_above) = (memory.quiet, memory.is_above)
 }
@@ -208,24 +204,14 @@ simd fn load(batch: [u8], edit sound: Sound) {
 
   var done = 0
   while 2 * done + 64 <= batch.size {
-    invariant 0 <= done and has_loaded(sound, old sound, batch, done)
-
     var row = [i16(0); 32]
     for k in 0..32 { row[k] = clipped(sample_in(batch, done + k)) }
-    for k in 0..32 {
-      invariant has_loaded(sound, old sound, batch, done + k)
-
-      sound[long_window + done + k] = row[k]
-    }
+    for k in 0..32 { sound[long_window + done + k] = row[k] }
 
     done += 32
   }
 
-  for at in done..batch.size / 2 {
-    invariant has_loaded(sound, old sound, batch, at)
-
-    sound[long_window + at] = clipped(sample_in(batch, at))
-  }
+  for at in done..batch.size / 2 { sound[long_window + at] = clipped(sample_in(batch, at)) }
 }
 
 // A crossing is where the straight line between its two outputs is zero, rounded down to a tick.
@@ -251,21 +237,15 @@ simd fn Found.time(self, count: Count, edit times: Times) {
   claim times[15] == (old times)[15] and every at in 0..count { times[16 + at] == @get(at).time() }
 
   for row in 0..count.ceil_div(16) {
-    invariant times[15] == (old times)[15]
-      and every at in 0..16 * row { times[16 + at] == @get(at).time() }
-
     var sides = [i32(0); 32], found = [i32(0); 16]
     for k in 0..32 { sides[k] = i32.wrap(@sides.load_le32(128 * row + 4 * k)) }
     for k in 0..16 {
-      invariant every j in 0..k { found[j] == @get(16 * row + j).time() }
-
       crossing = Crossing {
         place: @places[16 * row + k],
         before: sides[2 * k],
         after: sides[2 * k + 1],
       }
 
-      prove crossing == @get(16 * row + k)
       found[k] = crossing.time()
     }
 
@@ -289,14 +269,8 @@ simd fn subtract(times: Times, count: Count, edit gaps: [Gap]) {
   claim every at in 0..count { gaps[at] == gap_before(times, at) }
 
   for row in 0..count.ceil_div(16) {
-    invariant every at in 0..16 * row { gaps[at] == gap_before(times, at) }
-
     var found: [Gap; 16] = [0; 16]
     for k in 0..16 { found[k] = gap_before(times, 16 * row + k) }
-    for k in 0..16 {
-      invariant every at in 0..16 * row + k { gaps[at] == gap_before(times, at) }
-
-      gaps[16 * row + k] = found[k]
-    }
+    for k in 0..16 { gaps[16 * row + k] = found[k] }
   }
 }

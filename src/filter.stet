@@ -108,22 +108,10 @@ inline fn Filter.run_group(
       has_outputs(outputs, sound, start + 16 * row)
     }
 
-    prove if is_right {
-      every k in 0..16 { rows[row][k] == output_at(sound, start + 16 * row + k + 1) }
-    } by {
-      prove every k in 0..16 {
-        rows[row][k] == rows[(16 * row + k) / 16][(16 * row + k) % 16]
-      }
-    }
-
     store_row(rows[row], start + 16 * row, edit outputs)
   }
 
-  for k in 0..group_size {
-    invariant every n in 0..k { signs[n] == rows[n / 16][n % 16].clamp(-128, 127) }
-
-    signs[k] = i8(rows[k / 16][k % 16].clamp(-128, 127))
-  }
+  for k in 0..group_size { signs[k] = i8(rows[k / 16][k % 16].clamp(-128, 127)) }
 
   signs
 }
@@ -173,26 +161,23 @@ inline fn Filter.run_row(edit self, sound: Sound, start: Int) -> Row {
         == output_at(sound, start + 2 * k + 1) - output_at(sound, start + 2 * k)
       and step_at(sound, start + 2 * k + 1)
         == output_at(sound, start + 2 * k + 2) - output_at(sound, start + 2 * k + 1)
-  } by {
-    output_steps(sound, start + 2 * k)
-    output_steps(sound, start + 2 * k + 1)
   }
 
   ones = plus_steps([0; 16], sound, start, both_steps)
-  prove has_sums(ones, sound, start, 1)
   twos = plus_lanes_before(ones, @sums[0], 1)
   proof if is_right { sums_double(ones, @sums[0], sound, start, 1) }
   fours = plus_lanes_before(twos, @sums[1], 2)
+
+  // Sums of two pairs make sums of four.
   proof if is_right { sums_double(twos, @sums[1], sound, start, 2) }
   eights = plus_lanes_before(fours, @sums[2], 4)
   proof if is_right { sums_double(fours, @sums[2], sound, start, 4) }
   sum = plus_lanes_before(eights, @sums[3], 8)
+
+  // Sixteen pairs reach back to the same lane of the row before.
   proof if is_right { sums_double(eights, @sums[3], sound, start, 8) }
   @sums = [ones, twos, fours, eights]
   @odd = plus_lanes_before(sum, @odd, 16)
-  prove if is_right {
-    every k in 0..16 { @odd[k] == output_at(sound, start + 2 * k + 2) }
-  }
 
   plus_steps(@odd, sound, start, less_odd_step)
 }
@@ -296,7 +281,6 @@ proof fn output_steps(sound: [i16], at: Int) {
   claim output_at(sound, at + 1) == output_at(sound, at) + step_at(sound, at)
 
   sum_slides(sound, at, long_window)
-  sum_slides(sound, at + long_window - short_window, short_window)
 }
 
 proof fn sums_double(row: Row, earlier: Row, sound: Sound, start: Int, pairs: Int) {
@@ -326,26 +310,16 @@ proof fn outputs_match(these: [i16], from: Int, those: [i16], other: Int, sign: 
 
   claim output_at(these, from) == sign * output_at(those, other)
 
-  spec short = long_window - short_window
   sums_match(these, from, those, other, long_window, sign)
-  sums_match(these, from + short, those, other + short, short_window, sign)
 }
 
 proof fn same_output(these: [i16], from: Int, those: [i16], other: Int) {
   require 0 <= from <= these.size - long_window, 0 <= other <= those.size - long_window
   require these[from..from + long_window] == those[other..other + long_window]
   claim output_at(these, from) == output_at(those, other)
-
-  prove every at in from..from + long_window { these[at] == those[at - from + other] } by {
-    prove these[from..from + long_window][at - from] == those[other..other + long_window][at - from]
-  }
-
-  outputs_match(these, from, those, other, 1)
 }
 
 proof fn silence_is_zero(sound: [i16], from: Int) {
   require every at in from..from + long_window { sample_at(sound, at) == 0 }
   claim output_at(sound, from) == 0
-
-  outputs_match(sound, from, sound, from, 0)
 }

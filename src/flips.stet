@@ -101,7 +101,6 @@ simd fn Found.find(
       start = group_size * next
       signs = filter.run_group(sound, start, edit outputs)
       (above[next], below[next]) = masks_of(signs, min(size - start, group_size))
-      prove are_signs(above[next], below[next], batch, start)
     }
 
     if next >= lag {
@@ -119,7 +118,6 @@ simd fn Found.find(
   }
 
   proof nothing_past_the_end(batch, group_size * groups)
-  prove @has(batch, size) by { counts_rise(batch, size) }
   (count, side == 1)
 }
 
@@ -273,7 +271,6 @@ proof fn group_flips(batch: Batch, start: Int, above: u64, below: u64, side: u64
   claim every k in 0..64 { has_bit(changes(high, side), k) == batch.crosses(start + k) }
 
   prove every k in 0..64 { has_bit(high, k) == batch.is_above(start + k + 1) }
-  prove high >> 63 == u64(has_bit(high, 63)) by bits
 }
 
 proof fn group_found(
@@ -295,11 +292,6 @@ proof fn group_found(
   prove every k in 0..65 {
     batch.count(start + k) == batch.count(start) + ones_below(flips, k)
   }
-
-  prove every place in start..start + 64 {
-    batch.crosses(place) == has_bit(flips, place - start)
-      and batch.count(place) == batch.count(start) + ones_below(flips, place - start)
-  }
 }
 
 proof fn nothing_past_the_end(batch: Batch, done: Int) {
@@ -308,12 +300,4 @@ proof fn nothing_past_the_end(batch: Batch, done: Int) {
     and batch.is_above(done) == batch.is_above(batch.size)
 
   if done > batch.size { nothing_past_the_end(batch, done - 1) }
-}
-
-proof fn counts_rise(batch: Batch, done: Int) {
-  claim every place in 0..done {
-    batch.count(place) + Int(batch.crosses(place)) <= batch.count(done)
-  }
-
-  if done > 0 { counts_rise(batch, done - 1) }
 }

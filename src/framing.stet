@@ -185,15 +185,8 @@ pub inline fn Deframer.push(edit self, bits: Bits) {
   used = @size % 64
   value = u64(bits.value) & ((u64(1) << bits.count) - 1)
   word = @last_word | (value <<% used)
-  prove every k in 0..64 {
-    has_bit(word, k)
-      == (has_bit(@last_word, k) or (k < used + bits.count and has_bit32(bits.value, k - used)))
-  } by bits
 
   carried = value >> 1 >> (63 - used)
-  prove every k in 0..64 {
-    has_bit(carried, k) == (64 + k < used + bits.count and has_bit32(bits.value, 64 + k - used))
-  } by bits
 
   @words[@size / 64] = word
   @last_word = if used + bits.count >= 64 { carried } else { word }
@@ -324,10 +317,6 @@ inline fn Deframer.next_start(self) -> Int? {
     prove every k in 0..64 { has_bit(bits, k) == is_one(@bits, at + k) }
     prove every place in at..at + 64 - enough_zeros {
       has_bit(starts, place - at) == is_lead_in(@bits, place)
-    } by {
-      prove every i in place..place + enough_zeros {
-        has_bit(bits, place - at + (i - place)) == is_one(@bits, i)
-      }
     }
 
     start = at + masks.first_set_bit(starts) + enough_zeros
@@ -354,11 +343,9 @@ inline fn Deframer.frame_at(self, start: Size) -> Frame? {
 
   var frame = [u8(0); block.size], ones = ~u64(0)
   for quad in 0..block.size / 4 {
-    invariant every i in 0..4 * quad { frame[i] == byte_in(@bits, start + 9 * i + 1) }
     invariant has_four_ones(ones) == every i in 0..4 * quad { @bits[start + 9 * i] }
 
     bits = window(@words, start + 36 * quad)
-    prove every k in 0..36 { has_bit(bits, k) == @bits[start + 36 * quad + k] }
     proof unpacked(bits, ones, @bits, start, quad)
     ones &= bits
     frame.store_le32(4 * quad, four_bytes(bits))
@@ -374,10 +361,8 @@ fn Deframer.keep_from(edit self, from: Place) {
   proved require holds(@words, @size / 64 + 2, @bits)
   claim @bits == (old @bits)[from..] and @searched == 0
 
-  spec before = @words
   size = @size - from
   for word in 0..size / 64 + 1 {
-    invariant every later in word..word_count { @words[later] == before[later] }
     invariant holds(@words, word, @bits[from..])
 
     @words[word] = window(@words, from + 64 * word)

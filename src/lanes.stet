@@ -202,7 +202,6 @@ inline fn Lane.followed(self, gap: Gap) -> (Lane, Bool, i32) {
     prove reached == @offset + gap and has_ended == (4 * reached >= 3 * @period)
     prove offset == if has_ended { reached - @period } else { reached }
     prove -max_period <= offset and 4 * offset < 3 * @period and 0 <= strain <= max_strain
-    prove (is_middle == -1) == (4 * offset >= @period)
     prove error == offset - if is_middle == -1 { @period / 2 } else { 0 }
     prove period == @period + error / period_damping and min_period <= period <= max_period
     prove lane.offset == offset - error / phase_damping
@@ -253,11 +252,6 @@ inline fn Lane.extended(self, gap: Gap) -> (i32, i32, Bool) {
   is_lead_in = is_run
     & (span >= lock_intervals * min_lock_period)
     & (span < lock_intervals * (max_lock_period + 1))
-  proof if @has_valid_tone() {
-    prove 0 <= gap * @intervals <= 15 * longest_gap
-    prove drift == gap * @intervals - @span
-    prove is_even == (4 * (gap * @intervals - @span).abs() <= @span)
-  }
 
   (if is_run { 0 } else { span }, intervals & (lock_intervals - 1), is_lead_in)
 }
@@ -435,7 +429,6 @@ pub fn Lanes.run(edit self, edit clock: BitClock, gaps: [Gap], edit deframer: De
   claim clock == clock_after(old clock, gaps)
   claim deframer.is_longer(old deframer, bits_from(old clock, gaps))
 
-  prove deframer.size + bits_from(clock, gaps).size <= framing.capacity
   legs = min(warm_up_legs + (gaps.size / leg_size - warm_up_legs) / lane_count, max_legs)
   if legs <= warm_up_legs {
     clock.cross_all(gaps, edit deframer)
@@ -447,7 +440,6 @@ pub fn Lanes.run(edit self, edit clock: BitClock, gaps: [Gap], edit deframer: De
   var used = 0, done = 0
   for lane in 0..lane_count {
     invariant done == if lane == 0 { 0 } else { lane * stride + leg_size * warm_up_legs }
-    invariant 0 <= used <= lane * max_legs
     invariant has_taken(clock, deframer, old clock, old deframer, gaps[..done])
 
     end = lane * stride + leg_size * legs
@@ -518,13 +510,7 @@ simd fn Leg.run(edit self, before: Clocks, steps: [Gaps; leg_size]) {
       clocks.get(k).follows(hauls.get(k), before.get(k).clock(), column(steps, k)[..at])
     }
 
-    spec (was, had) = (clocks, hauls)
     clocks.cross(edit hauls, steps[at])
-    prove every k in 0..lane_count {
-      clocks.get(k).follows(hauls.get(k), before.get(k).clock(), column(steps, k)[..at + 1])
-    } by {
-      lane_keeps_up(was.get(k), had.get(k), before.get(k).clock(), column(steps, k), at)
-    }
   }
 
   // A lane with no lock has no bits.
@@ -539,7 +525,6 @@ simd fn Leg.run(edit self, before: Clocks, steps: [Gaps; leg_size]) {
   prove every k in 0..lane_count {
     has_bit(@upset, k) or @is_true(k, before.get(k).clock(), column(steps, k))
   } by {
-    prove column(steps, k)[..leg_size] == column(steps, k)
     haul_is_bits(
       Haul { bits: @bits[k], next_bit: @next_bits[k] },
       bits_from(before.get(k).clock(), column(steps, k)),
@@ -559,10 +544,6 @@ inline fn Leg.mend(edit self, before: Clocks, gaps: [Gap], at: Size, stride: Str
 
   var upset = u64(@upset)
   while upset != 0 {
-    invariant every k in 0..64 {
-      if has_bit(upset, k) { k < lane_count and has_bit(@upset, k) }
-    }
-
     invariant every k in 0..lane_count {
       has_bit(upset, k) or @is_true(k, before.get(k).clock(), leg_at(gaps, k * stride + at))
     }

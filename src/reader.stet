@@ -95,12 +95,10 @@ pub fn Reader.feed<E>(edit self, sound: [u8], found: fn(Block) fails E) {
 
   var done = 0
   while done < sound.size / 2 {
-    invariant 0 <= done <= sound.size / 2 and @history.start == (old @history).start
     invariant @history.heard == (old @history).heard + samples_in(sound)[..done]
 
     if @is_full() { @flush(found) }
     end = min(done + batch_size, sound.size / 2)
-    prove samples_in(sound[2 * done..2 * end]) == samples_in(sound)[done..end]
     @add_batch(sound[2 * done..2 * end])
     done = end
   }
@@ -183,7 +181,6 @@ pub fn Reader.add_batch(edit self, batch: [u8]) {
     samples_in(batch),
   )
   @count += @detector.feed(batch, edit @gaps[@count..])
-  prove @gaps[..@count] == earlier + crossings.gaps_from((old @detector).state(), samples_in(batch))
   @elapsed += batch.size / 2
   @history = proof_only(History { ..@history, heard: @history.heard + samples_in(batch) })
 }

@@ -134,7 +134,6 @@ simd fn Signal.write_frame(edit self, frame: Frame, edit sound: [u8]) {
   }
 
   for i, byte in frame {
-    invariant has_bits(sound, frame, framing.lead_in_bits + 9 * i, first)
     invariant signal.is_high() == starts_high(frame, framing.lead_in_bits + 9 * i, first)
 
     start = framing.lead_in_bits + 9 * i

@@ -68,7 +68,6 @@ fn Player.next_block<E>(
     invariant reader.history.start == was.start
       and reader.history.given == was.given
       and @left.to == old @left.to
-    invariant reader.history.heard.size - was.heard.size == @left.from - old @left.from
 
     if @left.from == @left.to { return reader.next_block() }
     if reader.is_full() and reader.next_block() is some(good) { return good }
@@ -222,8 +221,6 @@ fn read_again<E>(
   player.seek(section)
   while player.next_block(edit reader.value, load) is some(good) {
     invariant reader.history.start == before.state() and reader.history.given == part.given
-    invariant player.left.to == section.to
-      and reader.history.heard.size == player.left.from - section.from
 
     give(good, edit part, found)
   }

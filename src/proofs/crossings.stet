@@ -8,10 +8,7 @@ pub proof fn samples_join(state: State, first: [i16], second: [i16]) {
   claim gaps_from(state, first + second)
     == gaps_from(state, first) + gaps_from(state_after(state, first), second)
 
-  if second.size > 0 {
-    samples_join(state, first, second[..second.size - 1])
-    prove (first + second)[..first.size + second.size - 1] == first + second[..second.size - 1]
-  }
+  if second.size > 0 { samples_join(state, first, second[..second.size - 1]) }
 }
 
 spec fn State.is_silent(self) -> Bool {
@@ -26,7 +23,6 @@ proof fn silence_goes_on(state: State, samples: [i16]) {
 
   if samples.size > 0 {
     silence_goes_on(state, samples[..samples.size - 1])
-    prove state.window[1..] + [i16(0)] == state.window
     silence_is_zero(state.window, 0)
   }
 }
@@ -47,7 +43,6 @@ proof fn first_sound_crosses(state: State, samples: [i16], at: Int) {
   silence_is_zero(sound, 0)
   output_steps(sound, 0)
   same_output(sound, 1, state.window[1..] + [clipped(samples[at])], 0)
-  prove head[..at] == samples[..at] and head + tail == samples
   prove state_after(state, head) == state_after(sided, head)
   prove gaps_from(state, head) == gaps_from(sided, head)
   samples_join(state, head, tail)
@@ -84,27 +79,15 @@ proof fn batch_is_heard(
     spec before = state_after(state, samples[..place])
     spec window = before.window[1..] + [clipped(samples[place])]
     batch_is_heard(state, samples, batch, found, times, gaps, place)
-    prove samples[..done][..place] == samples[..place]
-    prove window == batch.sound[done..done + long_window]
     same_output(before.window, 0, batch.sound, place)
     same_output(window, 0, batch.sound, done)
     if batch.crosses(place) {
       spec at = batch.count(place)
       spec (from, to) = (output_at(batch.sound, place), output_at(batch.sound, done))
       spec ticks = ticks_to_zero(i32(from.abs()), i32((from - to).abs()))
-      time_is_exact(found.get(at), place, from, to)
       prove times[16 + at] == place * ticks_per_sample + ticks
-      prove gaps[at] == min(before.quiet + ticks, longest_gap)
-      prove before.hear(samples[place]).1 == [gaps[at]]
     }
   }
-}
-
-proof fn time_is_exact(crossing: Crossing, place: Int, from: Int, to: Int) {
-  require 0 <= place < batch_size, from.abs() < 1 << 25, to.abs() < 1 << 25
-  require crossing.place == place, crossing.before == from, crossing.after == to
-  claim crossing.time()
-    == place * ticks_per_sample + ticks_to_zero(i32(from.abs()), i32((from - to).abs()))
 }
 
 // One sound is the other upside down. The lowest sample has no opposite, so it becomes the highest.

@@ -27,14 +27,12 @@ pub proof fn frames_read_back(frames: [Frame]) {
     frame_reads_back(frames[0], bits, 0)
     skip(bits, 0, at)
     skip_frame(bits, at)
-    prove every i in lead_in_bits + body_bits..bits_per_block { not bits[i] }
     if frames.size == 1 {
       skip(bits, at + body_bits, bits_per_block - enough_zeros)
     } else {
       prove every i in 0..enough_zeros { not rest[i] }
       skip(bits, at + body_bits, bits_per_block)
       shifted(bits, bits_per_block, 0)
-      prove bits[bits_per_block..] == rest
     }
   }
 }
@@ -53,27 +51,6 @@ proof fn frame_reads_back(frame: Frame, bits: [Bool], from: Int) {
   claim every at in from..from + lead_in_bits { not bits[at] }
   claim is_frame(bits, from + lead_in_bits - enough_zeros)
   claim frame_in(bits, from + lead_in_bits) == frame
-
-  spec start = from + lead_in_bits
-  prove every at in from..start { not bits[at] } by {
-    prove bits[from + (at - from)] == bit_at(frame, at - from)
-  }
-
-  prove every i in 0..block.size {
-    bits[start + 9 * i] and byte_in(bits, start + 9 * i + 1) == frame[i]
-  } by {
-    byte_reads_back(frame, i, bits, start)
-  }
-}
-
-proof fn byte_reads_back(frame: Frame, i: Int, bits: [Bool], start: Int) {
-  require 0 <= i < block.size, 0 <= start <= bits.size - body_bits
-  require every at in 0..body_bits { bits[start + at] == bit_at(frame, lead_in_bits + at) }
-  claim bits[start + 9 * i] and byte_in(bits, start + 9 * i + 1) == frame[i]
-
-  prove every k in 0..9 { bits[start + 9 * i + k] == byte_bit(frame[i], k) } by {
-    prove bits[start + (9 * i + k)] == bit_at(frame, lead_in_bits + (9 * i + k))
-  }
 }
 
 // It makes no difference where the bits are cut, as long as the rest of the first part is kept.
@@ -84,7 +61,6 @@ pub proof fn frames_join(first: [Bool], second: [Bool]) {
   spec open = first_open(first, 0)
   extended(first, second, 0)
   shifted(first + second, open, 0)
-  prove (first + second)[open..] == rest_of(first) + second
 }
 
 // A few bits hold no frame, and searching their rest again changes nothing.
@@ -92,7 +68,6 @@ pub proof fn rest_is_idle(bits: [Bool]) {
   claim rest_of(rest_of(bits)) == rest_of(bits) and frames_in(rest_of(bits)) == []
   claim if bits.size < max_rest { frames_in(bits) == [] }
 
-  shifted(bits, first_open(bits, 0), 0)
   if bits.size < max_rest { too_short(bits, 0) }
 }
 
@@ -113,8 +88,6 @@ proof fn extended(first: [Bool], second: [Bool], at: Int) {
 
   if not is_open(first, at) {
     extended(first, second, at + 1)
-    prove is_lead_in(first + second, at) == is_lead_in(first, at)
-    prove is_frame(first + second, at) == is_frame(first, at)
     if is_frame(first, at) {
       same_frame(first, at + enough_zeros, first + second, at + enough_zeros)
     }
@@ -127,26 +100,13 @@ proof fn shifted(bits: [Bool], by: Int, at: Int) {
   claim frames_from(bits[by..], at) == frames_from(bits, by + at)
   claim by + first_open(bits[by..], at) == first_open(bits, by + at)
 
-  prove every i in by..bits.size { bits[i] == bits[by..][i - by] }
-  prove is_lead_in(bits[by..], at) == is_lead_in(bits, by + at)
-
-  if not is_open(bits, by + at) {
-    shifted(bits, by, at + 1)
-    prove is_frame(bits[by..], at) == is_frame(bits, by + at)
-    if is_frame(bits, by + at) {
-      same_frame(bits[by..], at + enough_zeros, bits, by + at + enough_zeros)
-    }
-  }
+  if not is_open(bits, by + at) { shifted(bits, by, at + 1) }
 }
 
 proof fn same_frame(these: [Bool], start: Int, those: [Bool], other: Int) {
   require 0 <= start <= these.size - body_bits, 0 <= other <= those.size - body_bits
   require every at in start..start + body_bits { these[at] == those[at - start + other] }
   claim frame_in(these, start) == frame_in(those, other)
-
-  prove every i in 0..block.size {
-    byte_in(these, start + 9 * i + 1) == byte_in(those, other + 9 * i + 1)
-  }
 }
 
 // The plain version passes over places with no lead-in.
@@ -167,6 +127,7 @@ proof fn skip_frame(bits: [Bool], at: Int) {
     == [frame_in(bits, at + enough_zeros)] + frames_from(bits, at + body_bits)
   claim first_open(bits, at) == first_open(bits, at + body_bits)
 
+  // Any twelve bits in a row there have one of the body's ones.
   prove every inside in at + 1..at + body_bits { not is_lead_in(bits, inside) } by {
     prove bits[at + enough_zeros + 9 * max((inside - at - 4) / 9, 0)]
   }

@@ -54,6 +54,5 @@ proof fn hears_more(
     (pending + clock.bits_from(now, gaps), clock.bits_from(clock.clock_after(now, gaps), more))
   tapes_join(history.start, history.heard, samples)
   clock.gaps_join(now, gaps, more)
-  prove pending + clock.bits_from(now, gaps + more) == bits + new_bits
   bits_join(bits, new_bits)
 }
