@@ -53,7 +53,7 @@ Together, 40 years are survivable. Those figures are the highest levels at which
 ## How it works
 A tape is mono 16-bit PCM at 44,100 Hz, and carries 2,205 bits a second. Each pattern travels in a 64-byte block with its number, the recording's block count and id, and a CRC-32 (src/block.stet). Every block has its own lead-in, which no data can imitate (src/framing.stet).
 
-The reader filters out hiss and any offset, and times the zero crossings to a fraction of a sample (src/crossings.stet). A clock locks on to a lead-in whose bits are 15 to 29 samples long, where 20 were recorded, and then corrects its phase and speed at every crossing (src/clock.stet). Lost blocks are worked out from the numbers that the good ones skip (src/tally.stet).
+The reader filters out hiss and any offset, and times the gaps between zero crossings to a fraction of a sample (src/crossings.stet). A clock locks on to a lead-in whose bits are 15 to 29 samples long, where 20 were recorded, and then corrects its phase and speed at every crossing (src/clock.stet). Lost blocks are worked out from the numbers that the good ones skip (src/tally.stet).
 
 ## Speed
 These are for an hour of tape (12,722 patterns, and 318 to 389 MB) in the page cache, on four shared cores of an x86-64 server with AVX-512. `slow/load.sh tmp/main` measures them.
@@ -61,28 +61,39 @@ These are for an hour of tape (12,722 patterns, and 318 to 389 MB) in the page c
 | Command | Time | Memory |
 |-|-|-|
 | `read`, clean or 20 years old | 0.05 s | 4.3 MB |
-| `read`, 45 years old with dropouts | 0.06 s | 4.4 MB |
+| `read`, 45 years old with dropouts | 0.06 s | 4.3 MB |
 | `record` | 0.16 s | 4.4 MB |
 | `age` | 0.22 s | 4.4 MB |
 
-`record` and `age` mostly wait for the disk. A pipe is read on one core, in about 0.25 s and 2.5 MB, and `STET_CORES=1` keeps any command to one.
+`record` and `age` mostly wait for the disk. A minute or a full tape is read in the same memory as an hour, to within about 0.1 MB. Each core after the first takes about 0.45 MB of that, and `STET_CORES=1` keeps any command to one. A pipe is read on one core, in about 0.2 s and 2.8 MB.
 
 Each crossing's meaning depends on the one before, but the clock soon forgets how it started. So it runs in 16 lanes of a vector (src/lanes.stet), and a file is read in sections on up to eight cores (src/sections.stet). Each lane or section starts from a guess, and its result is used only from where its state equals the true one. A bad guess costs time, and changes no answer.
 
 ## What's proved, and what's tested
+The reader's proofs compare it with a *plain reader*, which takes one sample, one crossing and one bit at a time (`blocks_from` in src/reader.stet). They hold for any sound. The lemmas are in src/proofs/.
+
 Proved:
-- A block's 64 bytes decode to just what was put in them. They're accepted only if their CRC-32 is right, and a change to any one byte of a good block is always caught.
-- A block's body, as the framing defines it, never has nine zero bits in a row. That the recorder puts those bits on the tape is only tested.
-- Each good block is either passed as next in order, along with exactly the numbers that were skipped before it, or counted as a stray. The numbers that are left at the end are exactly those after the last block passed. A tape with a block missing, or with none, isn't called perfect. Printing all this is only tested.
-- No input makes the block decoder panic. Nor does the framer, as long as the reader empties it in time, which is checked on every call.
-- Turning samples into blocks never allocates memory. Reading the file, holding a section's blocks and printing do, so the whole program's memory is only tested.
+- **Blocks.** A block's 64 bytes decode to just what was put in them. They're accepted only if their CRC-32 is right, and a change to any one byte of a good block is always caught.
+- **Recording.** Each pattern is recorded once, in order, numbered from 1 and with the right count. Every sample of a block is the biphase-mark code of the framing's bits, and those never have nine zeros in a row in a block's body. The WAV header, the silent leaders and the flip between two blocks are only tested.
+- **Framing.** Once a block's bits are read right, its frame is found as it went in, whatever bits came before or after. Blocks in a row give their own frames, in order, and no others.
+- **Reading.** The reader gives exactly the plain reader's blocks, however the sound is cut into pieces and whatever the lanes guess. Those are just the frames that the block decoder accepts.
+- **Sections.** A bookmark has all of the plain reader's state, and joined sections give the plain reader's blocks for the samples that they played, whatever they guessed. That they play the file's own samples, each once and in order, is only tested.
+- **Polarity.** Inverting a tape's samples changes none of the blocks that are read from it. That `age --invert` does just that is only tested.
+- **No panic.** No sound makes the filter, the clock, the framer or the block decoder panic, and the framer always has room. That leaves out the WAV header, the sections and the printing.
+- **Accounting.** Each good block is either passed as next in order, along with exactly the numbers that were skipped before it, or counted as a stray. The numbers that are left at the end are exactly those after the last block passed. A tape with a block missing, or with none, isn't called perfect. A block's pattern is written out just if it's passed, and the numbers before it are handed to the report. The text of both is only tested.
+- **Outputs.** Files are written in only one way, and only after the check that the output isn't the input. That each command gives that check its real input is only tested.
+- **Memory.** Turning samples into blocks never allocates. Reading the file, starting a section and printing do, so the whole program's memory is only tested.
+
+The plain reader shares two pieces with the real one, so the proofs don't say that these are any good: the clock's rule for one crossing, and where between two samples a crossing falls. That's why getting the right bits off a tape is only tested.
+
+Checked on every read of a file, with a panic if it fails:
+- The sections follow on from each other and cover the whole tape, and no section's reading takes the place of another that's still waiting.
 
 Only tested:
 - Tapes that are clean or up to 20 years old give back exactly what was saved, up to a full tape.
-- Inverting a tape changes nothing, even a ruined one.
-- After silence, noise, a stray tone, a cut or a splice, reading resumes at the next good block.
+- After silence, noise, a stray tone, a cut or a splice, the clock locks on again, so that reading resumes at the next good block.
 - Heavy wear gives no wrong pattern. That rests on the CRC-32, which random damage passes about once in four billion tries, and which doesn't stop forgery.
-- The filter, the clock's lanes, the framer, the recorder, the wear and the printed text each agree with a plain version, and reading in sections agrees with reading in order. Tapes and readings are byte for byte what they were before the program was tuned.
+- A crossing is timed to the exact tick. The wear and the printed text each agree with a plain version. A set of tapes and readings is byte for byte what it was before the program was tuned.
 - The wear model, the text format and the WAV files are as described here.
-- An hour reads in seconds. Five hours from a pipe, or an hour from a file, take at most 1 MB more memory than a minute does.
-- An output file is replaced whole or not at all, even if the power fails, and never if it's the named input.
+- An hour reads in under 2 seconds, and a full tape in proportion, from a pipe or a file. Neither takes over a quarter of a megabyte more memory than a minute does on one core, plus under half a megabyte for each further core. That test needs Linux and 1.7 GB of temporary files, and fails without them.
+- An output file is replaced whole or not at all, even if the power fails, and never if it's the named input or a link to it.

@@ -165,7 +165,7 @@ pub spec fn bits_from(clock: BitClock, gaps: [Gap]) -> [Bool] {
   bits_from(clock, earlier) + clock_after(clock, earlier).cross(last).1.list()
 }
 
-// Some crossings give at most this many bits each, and `spare_bits` more.
+// However they're spaced, crossings give at most this many bits each, plus `spare_bits` in all.
 pub const bits_per_crossing = 3
 pub const spare_bits = 28
 
