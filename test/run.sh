@@ -48,6 +48,7 @@ for link in 'ln' 'ln -s'; do
     rm other_name
   done
 done
+expect_exit 2 "$PROGRAM" read - -o tape.wav < tape.wav
 cmp beats "$beats"
 cmp tape.wav kept.wav
 
