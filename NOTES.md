@@ -13,7 +13,7 @@
 4. Damage costs me only the blocks that it touches. Reading resumes at the next good one.
 5. Inverting the tape's polarity changes nothing.
 6. An hour of tape reads in seconds, and in no more memory than a minute does.
-7. A command never overwrites the input file that I named, or leaves me half an output file.
+7. A command never changes its input file, or leaves me half an output file.
 
 ## Other rules
 - In the standard layout, one blank line separates patterns, `swing` is always given, and voices come in the machine's order. Silent voices are left out, but a wholly silent pattern keeps its `kick` line.
@@ -22,6 +22,7 @@
 - If no block can be read, `read` can't say how many were lost. It exits with 1, and leaves the `-o` file as it was. If only some are lost, it saves the rest.
 - A WAV that's shorter than its header says is read as far as it goes, with a warning, but `age` refuses it. A data size of 0xffffffff means "to the end of the input".
 - A WAV in any other format, such as stereo or 48 kHz, is refused rather than converted.
+- An output that's the input is refused, whether each is named or redirected. A command can't see behind a pipe, so `cat tape.wav | cassette read - -o tape.wav` does replace the tape.
 - The same patterns always give the same tape, and the same options and `--seed` (1 by default) give the same wear.
 - `--wow`, `--hiss` and `--stretch` replace that part of `--years`. The limits are 200 years, 50% wow, 400% hiss, 100% stretch and 6,000 dropouts a minute.
 - A worn tape is padded with a little blank tape, so that wow never cuts off its end. Sound that's too loud clips.

@@ -96,4 +96,4 @@ Only tested:
 - A crossing is timed to the exact tick. The wear and the printed text each agree with a plain version. A set of tapes and readings is byte for byte what it was before the program was tuned.
 - The wear model, the text format and the WAV files are as described here.
 - An hour reads in under 2 seconds, and a full tape in proportion, from a pipe or a file. Neither takes over a quarter of a megabyte more memory than a minute does on one core, plus under half a megabyte for each further core. That test needs Linux and 1.7 GB of temporary files, and fails without them.
-- An output file is replaced whole or not at all, even if the power fails, and never if it's the named input or a link to it.
+- An output file is replaced whole or not at all, even if the power fails, and never if it's the input, whether by name, by a link or by a redirection.

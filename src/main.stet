@@ -75,12 +75,21 @@ claim never uses files except [
 // Something is wrong with what the user asked for, so the command can't run.
 type Refusal { message: Text }
 
+const standard_input: Path = "/dev/stdin"
+const standard_output: Path = "/dev/stdout"
+
+// A terminal or a socket is often both the input and the output, and has nothing to overwrite.
+fn is_two_way(path: Path) -> Bool { io.stat(path)?.kind is some(:char_device | :socket) }
+
+// The shell may have redirected a standard stream to the file, so those are compared too.
 fn refuse_to_overwrite(input: Path?, out: Path?) {
-  claim if succeeds and input is some(from) and out is some(to) {
-    io.is_same_file(from, to) returned false
+  claim if succeeds {
+    io.is_same_file(input else standard_input, out else standard_output) returned false
+      or is_two_way(input else standard_input) returned true
   }
 
-  if input is some(from) and out is some(to) and io.is_same_file(from, to) {
+  (from, to) = (input else standard_input, out else standard_output)
+  if io.is_same_file(from, to) and not is_two_way(from) {
     fail Refusal { message: "the output would overwrite the input" }
   }
 }

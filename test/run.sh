@@ -37,7 +37,7 @@ expect_text err 'lost blocks 3 to 5'
 expect_exit 2 "$PROGRAM" record missing -o tape.wav
 expect_text err 'no such file or folder'
 
-# No command overwrites its input, by whatever name.
+# No command overwrites its input, by whatever name. same_file.sh tries every way.
 cp "$beats" beats
 cp tape.wav kept.wav
 for link in 'ln' 'ln -s'; do
