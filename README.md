@@ -81,7 +81,7 @@ Proved:
 - **Polarity.** Inverting a tape's samples changes none of the blocks that are read from it. That `age --invert` does just that is only tested.
 - **No panic.** No sound makes the filter, the clock, the framer or the block decoder panic, and the framer always has room. That leaves out the WAV header, the sections and the printing.
 - **Accounting.** Each good block is either passed as next in order, along with exactly the numbers that were skipped before it, or counted as a stray. The numbers that are left at the end are exactly those after the last block passed. A tape with a block missing, or with none, isn't called perfect. A block's pattern is written out just if it's passed, and the numbers before it are handed to the report. The text of both is only tested.
-- **Outputs.** Files are written in only one way, and only after the check that the output isn't the input. That each command gives that check its real input is only tested.
+- **Outputs.** Files are written in only one way, and only after the check that the output isn't the input that the command opens.
 - **Memory.** Turning samples into blocks never allocates. Reading the file, starting a section and printing do, so the whole program's memory is only tested.
 
 The plain reader shares two pieces with the real one, so the proofs don't say that these are any good: the clock's rule for one crossing, and where between two samples a crossing falls. That's why getting the right bits off a tape is only tested.

@@ -65,6 +65,15 @@ claim before output.save_or_print(out, _) {
   any refuse_to_overwrite(_, checked) returned _ { checked == out }
 }
 
+// That input is the one that's opened.
+claim before wav.open(input) {
+  any refuse_to_overwrite(checked, _) returned _ { checked == input }
+}
+
+claim before io.reader_or_stdin(input) {
+  any refuse_to_overwrite(checked, _) returned _ { checked == input }
+}
+
 claim never uses files except [
   files.read,
   output.save_or_print,
