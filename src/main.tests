@@ -1,6 +1,7 @@
 // These tests run the real main on a simulated machine.
 import server/scenarios {
-  CommandResult, check_all_or_nothing, read_file, read_file_bytes, run_command, write_file,
+  CommandResult, becomes_true, check_all_or_nothing, main_host, read_file, read_file_bytes,
+  run_command, start_command, write_file,
 }
 
 import ./helpers
@@ -253,6 +254,22 @@ test "whatever fails, age and read leave the old file or the whole new one" with
   with_tool(() => {
     _ = recorded(only([1]))
     check_all_or_nothing(each("age tape -o beats --years 5", "read tape -o beats"))
+  })
+}
+
+fn file_names() -> List<Text> { main_host().edit_disk(disk => disk.files.keys()) }
+
+test "Ctrl-C leaves no part of the output behind" with scenarios {
+  with_tool(() => {
+    fresh = recorded(beats)
+    before = file_names()
+    command = start_command("age - -o worn")
+    command.type_bytes(fresh[..9000])
+    expect becomes_true(1s, () => file_names() != before)
+
+    command.signal(:int)
+    expect command.wait_for_exit(1s) == 130
+    expect file_names() == before and command.stderr() == ""
   })
 }
 
