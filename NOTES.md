@@ -23,6 +23,7 @@
 - A WAV that's shorter than its header says is read as far as it goes, with a warning, but `age` refuses it. A data size of 0xffffffff means "to the end of the input".
 - A WAV in any other format, such as stereo or 48 kHz, is refused rather than converted.
 - An output that's the input is refused, whether each is named or redirected. A command can't see behind a pipe, so `cat tape.wav | cassette read - -o tape.wav` does replace the tape.
+- An output file is written under a hidden name beside it. After `kill -9` or a power cut that may remain, until the same output is saved again.
 - The same patterns always give the same tape, and the same options and `--seed` (1 by default) give the same wear.
 - `--wow`, `--hiss` and `--stretch` replace that part of `--years`. The limits are 200 years, 50% wow, 400% hiss, 100% stretch and 6,000 dropouts a minute.
 - A worn tape is padded with a little blank tape, so that wow never cuts off its end. Sound that's too loud clips.

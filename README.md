@@ -62,8 +62,8 @@ These are for an hour of tape (12,722 patterns, and 318 to 389 MB) in the page c
 |-|-|-|
 | `read`, clean or 20 years old | 0.05 s | 4.3 MB |
 | `read`, 45 years old with dropouts | 0.06 s | 4.3 MB |
-| `record` | 0.16 s | 4.4 MB |
-| `age` | 0.22 s | 4.4 MB |
+| `record` | 0.23 s | 4.6 MB |
+| `age` | 0.3 s | 4.4 MB |
 
 `record` and `age` mostly wait for the disk. A minute or a full tape is read in the same memory as an hour, to within about 0.1 MB. Each core after the first takes about 0.45 MB of that, and `STET_CORES=1` keeps any command to one. A pipe is read on one core, in about 0.2 s and 2.8 MB.
 
@@ -97,3 +97,4 @@ Only tested:
 - The wear model, the text format and the WAV files are as described here.
 - An hour reads in under 2 seconds, and a full tape in proportion, from a pipe or a file. Neither takes over a quarter of a megabyte more memory than a minute does on one core, plus under half a megabyte for each further core. That test needs Linux and 1.7 GB of temporary files, and fails without them.
 - An output file is replaced whole or not at all, even if the power fails, and never if it's the input, whether by name, by a link or by a redirection.
+- Ctrl-C, SIGTERM and SIGHUP leave no part of a new output file behind.

@@ -2,6 +2,8 @@
 import cores
 import file_changes { Writer }
 import io
+import sockets
+import tasks
 
 // A file is written quickest in pieces of this size, each of which starts at a multiple of it.
 const piece_bytes = 256 * 1024
@@ -12,20 +14,21 @@ type Place = file(Writer) | stdout | held(List<u8>)
 pub type Output { place: Place, room_in_piece: Size = piece_bytes }
 
 // Saves or prints as `io.save_or_print` does. Now and then, `fill` has to call `Output.pass_on`
-// with the function that it's given.
+// with the function that it's given. A signal to stop ends the program, but leaves no part of a
+// file.
 pub inline fn save_or_print<E>(
   out: Path?,
   fill: fn(edit Output, fn([u8]) fails io.Error) fails E | io.Error,
 ) {
   if out is some(path) {
     var has_begun = false
-    file_changes.save_by_writer(path, (edit writer) => {
+    clean_up_at_signal(() => file_changes.save_by_writer(path, (edit writer) => {
       has_begun = true
       var output = Output { place: :file(writer.take()) }
       fill(edit output, _ => {})
       :file(used) = take output.place else panic("an output keeps its place")
       writer = used
-    }) catch io.Error(error) {
+    })) catch io.Error(error) {
       if has_begun { fail error }
     }
 
@@ -38,6 +41,26 @@ pub inline fn save_or_print<E>(
     fill(edit output, add)
     output.pass_on(add)
   })
+}
+
+// A signal would end the program at once, and leave the unfinished file behind. So it cancels the
+// save instead, which removes that file, and ends the program afterward.
+inline fn clean_up_at_signal<E>(save: fn() fails E | io.Error) {
+  (_, received) = sockets.until_signal([:int, :term, :hup], 5s, () => {
+    save() catch io.Error(error) {
+      if not tasks.is_canceled() { fail error }
+    }
+  })
+
+  if received is some(signal) {
+    Signals.exit_with_signal(signal)
+    tasks.quit(signal.exit_code())
+  }
+}
+
+// Files are read and written with no waits, so a signal is noticed only here.
+fn stop_if_canceled() {
+  if not tasks.yield_now() { fail io.Error { path: "the output", reason: :canceled } }
 }
 
 pub fn Output.write(edit self, bytes: [u8]) {
@@ -60,7 +83,7 @@ pub fn Output.write(edit self, bytes: [u8]) {
 
 pub fn Output.pass_on(edit self, add: fn([u8]) fails io.Error) {
   match edit @place {
-    :file(_) => {}
+    :file(_) => stop_if_canceled()
     :stdout => add([])  // This fails if any output has been lost.
     :held(held) => {
       add(held)
@@ -107,6 +130,7 @@ pub inline fn Output.fold<S: Copy + Owned, E: Copy>(
     :in_order,
     Progress { state, output: replace(edit self, Output { place: :held([]) }) },
     (take job) => {
+      stop_if_canceled()
       work(job)
       job
     },

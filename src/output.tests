@@ -1,6 +1,7 @@
+import sockets { FakeSignals }
 import system { FakeDisk }
 
-with Fs, Disk, FileInfo, FileControl = FakeDisk.new()
+with Fs, Disk, FileInfo, FileControl = FakeDisk.new(), Signals = FakeSignals.new()
 
 test "a file is written in whole pieces, however its bytes come" {
   bytes = List.filled_by(3 * piece_bytes + 5, i => u8(i % 251))
