@@ -72,6 +72,15 @@ test "record reads a long file, whatever its lines are like" with scenarios {
   })
 }
 
+test "record reads a file as a Windows editor saves it" with scenarios {
+  with_tool(() => {
+    text = "\u{feff}" + beats.replace("\n", "\r\n")
+    write_file("windows", text)
+    expect run_command("record {each("windows", "-")} -o copy", input: text) == CommandResult {}
+    expect bytes_of("copy") == recorded(beats)
+  })
+}
+
 test "whatever fails, record leaves the old tape or the whole new one" with scenarios {
   with_tool(() => {
     write_file("tape", "the old tape")
