@@ -103,19 +103,9 @@ fn refuse_to_overwrite(input: Path?, out: Path?) {
   }
 }
 
-// Holds only a piece of the text at a time, or one line if that's longer.
 fn read_patterns(take input: io.Reader) -> List<Pattern> {
-  var parser = notation.Parser(), wanted = 1
-  while input.fill(wanted) >= wanted {
-    if input.buffered().find_last('\n') is some(end) {
-      parser.add_lines(input.buffered()[..end + 1])
-      input.skip(end + 1)
-    }
-
-    wanted = 2 * input.buffered().size + 1
-  }
-
-  parser.add_lines(input.buffered())
+  var parser = notation.Parser()
+  input.each_line(line => parser.add_line(line))
   parser.finish()
 }
 

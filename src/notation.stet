@@ -34,27 +34,24 @@ type Draft {
   tracks: [Track?; pattern.voice_count] = [none; pattern.voice_count],
 }
 
-// Reads a file of patterns, some lines at a time.
+// Reads a file of patterns, a line at a time.
 pub type Parser { patterns: List<Pattern> = [], draft: Draft? = none, line_number: Size = 0 }
 
 pub fn Parser.new() -> Parser { Parser {} }
 
-// The text has to end where a line or the file does.
-pub fn Parser.add_lines(edit self, text: [u8]) {
-  for line in text.lines() {
-    @line_number += 1
-    line_number = @line_number
-    word = line.words().first() else continue
-    value = line.trim().strip_prefix(word)?.trim() else panic("a line starts with its first word")
-    if word == "pattern" {
-      @end_pattern()
-      name = parse_name(value) else fail Mistake { line_number, problem: :bad_name }
-      @draft = Draft { line_number, name }
-    } else if edit @draft is some(current) {
-      current.set(word, value) catch problem { fail Mistake { line_number, problem } }
-    } else {
-      fail Mistake { line_number, problem: :no_pattern }
-    }
+pub fn Parser.add_line(edit self, line: [u8]) {
+  @line_number += 1
+  line_number = @line_number
+  word = line.words().first() else return
+  value = line.trim().strip_prefix(word)?.trim() else panic("a line starts with its first word")
+  if word == "pattern" {
+    @end_pattern()
+    name = parse_name(value) else fail Mistake { line_number, problem: :bad_name }
+    @draft = Draft { line_number, name }
+  } else if edit @draft is some(current) {
+    current.set(word, value) catch problem { fail Mistake { line_number, problem } }
+  } else {
+    fail Mistake { line_number, problem: :no_pattern }
   }
 }
 
@@ -69,7 +66,7 @@ pub fn Parser.finish(take self) -> List<Pattern> {
 
 pub fn parse(text: [u8]) -> List<Pattern> {
   var parser = Parser()
-  parser.add_lines(text)
+  for line in text.lines() { parser.add_line(line) }
   parser.finish()
 }
 
