@@ -13,6 +13,8 @@ Keeps an imaginary drum machine's patterns on a simulated cassette. It records t
     lost blocks 4 to 5
     recovered 3 of 5, lost 2
 
+Patterns come back in order, and from one recording: that of the first good block. A good block from another recording, or one that comes after a higher number, is ignored and counted.
+
 The exit code is 0 if all went well, 1 if `read` lost or ignored any block, and 2 for a bad option, a bad file or a failed write.
 
 ## Patterns
@@ -33,7 +35,7 @@ A name has 1 to 16 printable ASCII characters. The tempo is 30 to 300, and the s
 | `--wow PERCENT` | The speed swings at 1.5 Hz, with a fifth as much flutter at 12 Hz | 0.25 | 24% |
 | `--hiss PERCENT` | White noise, whose RMS is this much of the recording level | 1 | 40% |
 | `--stretch PERCENT` | The tape gets longer, unevenly, and so plays slower | 0.5 | 36% |
-| `--dropouts N` | The signal vanishes for 5 to 50 ms, about N times a minute | | Each costs the blocks that it hits |
+| `--dropouts N` | The signal vanishes for 5 to 50 ms, about N times in each minute of the sound that's left. So 150 gives about 140 a minute, and 6,000 about 1,600 | | Each costs the blocks that it hits |
 | `--invert` | The polarity is reversed | | Always |
 
 Together, 40 years are survivable. Those figures are the highest levels at which `survey` lost none of 65,535 blocks. `tmp/cassette survey` tries 200 blocks, and charts each fault like this:
@@ -80,8 +82,8 @@ Proved:
 - **Sections.** A bookmark has all of the plain reader's state, and joined sections give the plain reader's blocks for the samples that they played, whatever they guessed. That they play the file's own samples, each once and in order, is only tested.
 - **Polarity.** Inverting a tape's samples changes none of the blocks that are read from it. That `age --invert` does just that is only tested.
 - **No panic.** No sound makes the filter, the clock, the framer or the block decoder panic, and the framer always has room. That leaves out the WAV header, the sections and the printing.
-- **Accounting.** Each good block is either passed as next in order, along with exactly the numbers that were skipped before it, or counted as a stray. The numbers that are left at the end are exactly those after the last block passed. A tape with a block missing, or with none, isn't called perfect. A block's pattern is written out just if it's passed, and the numbers before it are handed to the report. The text of both is only tested.
-- **Outputs.** Files are written in only one way, and only after the check that the output isn't the input that the command opens.
+- **Accounting.** A good block is given back just if it's from the first good block's recording, and numbered above the last one given back. Any other is counted as ignored. The numbers that are skipped, or left at the end, count as lost, even if their blocks turn up later. A tape with a block missing, or with none, isn't called perfect. That every good block reaches this count is only tested, as are the printed text and the exit code.
+- **Outputs.** Files are written in only one way, and only after the check that the output isn't the input that the command opens. That the check knows a file through a link or a redirection is only tested.
 - **Memory.** Turning samples into blocks never allocates. Reading the file, starting a section and printing do, so the whole program's memory is only tested.
 
 The plain reader shares two pieces with the real one, so the proofs don't say that these are any good: the clock's rule for one crossing, and where between two samples a crossing falls. That's why getting the right bits off a tape is only tested.
@@ -91,7 +93,7 @@ Checked on every read of a file, with a panic if it fails:
 
 Only tested:
 - Tapes that are clean or up to 20 years old give back exactly what was saved, up to a full tape.
-- After silence, noise, a stray tone, a cut or a splice, the clock locks on again, so that reading resumes at the next good block.
+- After silence, noise, a stray tone, a cut or a splice, the clock locks on again, and the next good block is found.
 - Heavy wear gives no wrong pattern. That rests on the CRC-32, which random damage passes about once in four billion tries, and which doesn't stop forgery.
 - A crossing is timed to the exact tick. The wear and the printed text each agree with a plain version. A set of tapes and readings is byte for byte what it was before the program was tuned.
 - The wear model, the text format and the WAV files are as described here.
