@@ -143,6 +143,27 @@ test "read names each lost block, and gives back the rest" with scenarios {
   })
 }
 
+fn block_of(tape: [u8], number: Int) -> [u8] { tape[start_of(number)..start_of(number + 1)] }
+
+// A WAV file that has just this sound.
+fn tape_with(sound: [u8]) -> List<u8> { wav.header(sound.size / 2) + sound }
+
+test "a block that's spliced in early costs none of those that it jumped" with scenarios {
+  with_tool(() => {
+    tape = recorded(beats)
+    expect read_tape(tape_with([1, 3, 2].flat_map(number => block_of(tape, number)))) == perfect
+  })
+}
+
+test "a second copy makes up for a block that's damaged in the first" with scenarios {
+  with_tool(() => {
+    tape = recorded(beats)
+    var twice = tape_with(tape[44..] + tape[44..])
+    twice[start_of(2) + 9000..start_of(2) + 9400].fill(0)
+    expect read_tape(twice) == perfect
+  })
+}
+
 test "a tape with nothing readable doesn't replace an earlier reading" with scenarios {
   with_tool(() => {
     var tape = recorded(beats)
