@@ -164,6 +164,69 @@ test "a second copy makes up for a block that's damaged in the first" with scena
   })
 }
 
+// A tape is spliced from the blocks of these. Two have the same count, and differ in every block.
+type Song = beats | remix | single
+
+fn Song.patterns(self) -> List<Text> {
+  all = [1, 2, 3].map(number => only([number]))
+  match self {
+    :beats => all
+    :remix => all.map(text => text.replace("pattern ", "pattern Re"))
+    :single => [all[0]]
+  }
+}
+
+type Place = Int where 1 <= it <= 3
+
+data Piece { song: Song, number: Place, is_damaged: Bool } where song != :single or number == 1
+
+fn spliced(pieces: [Piece]) -> List<u8> {
+  tapes = Song.all.map(song => recorded(song.patterns().join("\n")))
+  var sound = List<u8>()
+  for piece in pieces {
+    sound.extend(block_of(tapes[Int(piece.song)], piece.number))
+    if piece.is_damaged { sound.last_items(9000)[..400].fill(0) }
+  }
+
+  tape_with(sound)
+}
+
+// What `read` has to answer, worked out from the whole tape at once.
+fn model_reading(pieces: [Piece]) -> CommandResult {
+  good = pieces.filter(piece => not piece.is_damaged)
+  song = good.first()?.song else return blank
+  count = song.patterns().size
+  numbers = List.filled_by(count, i => i + 1)
+  found = numbers.filter(n => good.any(piece => piece.song == song and piece.number == n))
+
+  var report = ""
+  for run in numbers.chunks_by(n => found.has(n)) {
+    if found.has(run[0]) { continue }
+    report += if run.size == 1 {
+      "lost block {run[0]}\n"
+    } else {
+      "lost blocks {run[0]} to {run[run.size - 1]}\n"
+    }
+  }
+
+  others = good.count(piece => piece.song != song)
+  if others > 0 {
+    report += "ignored {others.with_noun("block", "blocks")} from another recording, or out of order\n"
+  }
+
+  CommandResult {
+    exit_code: if found.size < count or others > 0 { 1 } else { 0 },
+    stdout: found.map(n => song.patterns()[n - 1]).join("\n"),
+    stderr: "{report}recovered {found.size} of {count}, lost {count - found.size}\n",
+  }
+}
+
+test "however a tape is spliced, a block comes back just if it has a good copy" (
+  pieces: List<Piece>,
+) with scenarios {
+  with_tool(() => { expect read_tape(spliced(pieces)) == model_reading(pieces) })
+}
+
 test "a tape with nothing readable doesn't replace an earlier reading" with scenarios {
   with_tool(() => {
     var tape = recorded(beats)
