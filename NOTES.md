@@ -4,7 +4,6 @@
 - **How mild is "mildly worn"?** Taken as up to 20 years in the wear model: 5% wow, 20% hiss and 10% stretch together, with no dropouts. There's no error correction, so a dropout costs the block that it lands on.
 - **Is "exactly what was saved" the patterns or the text file?** Taken as the patterns. They come back in one standard layout, and a file in that layout comes back byte for byte.
 - **Can a tape hold several recordings?** Taken as no. The first good block says which recording is being read. Blocks of any other are counted and reported, but not given back. So one leftover block at the start of a tape hides the whole recording after it. The alternative is to give back each recording in turn.
-- **Should blocks that a splice put out of order come back?** Taken as no, so that patterns print in order and in fixed memory. It can cost a lot: with block 1,400 of 1,500 moved to just after block 10, the 1,389 good blocks from 11 to 1,399 are ignored and reported as lost. Nor does a second copy of a recording make up for the first's losses. The alternatives are to print blocks as they come, or to hold up to 4 MB of them and print at the end.
 - **Should sound past the size in a WAV's header be read?** Taken as no, and nothing is said about it. So a capture whose size was left at 0 reads as blank, `age` copies it as an empty tape, and two WAVs joined by `cat` count as the first alone. The alternative is to warn, or to read on.
 - **Should a partial reading replace the `-o` file?** Taken as yes, with exit code 1, even if that file held a better reading. The alternative is to leave it as it was.
 - **How fixed is "a small fixed amount of memory"?** Taken as buffers whose size doesn't depend on the tape's length. There's a set for each core, up to eight, so a file takes more than a pipe does. The peak varies from run to run with how the cores take turns, so rule 6 is measured to within a quarter of a megabyte.
@@ -12,16 +11,15 @@
 ## Rules that must always hold
 1. A clean or mildly worn tape gives back exactly the patterns that I saved, in order.
 2. A damaged block is never passed off as a pattern.
-3. Every block that I saved is either given back or reported as lost, once. If no block can be read, I'm told that.
-4. Damage costs me only the blocks that it touches, as long as the rest are in order. Reading resumes at the next good one.
+3. Every block of the chosen recording with a good copy anywhere on the tape comes back once, in order. The rest are reported lost, once. If no block can be read, I'm told that.
+4. Damage costs me only the blocks that it touches. Reading resumes at the next good one.
 5. Inverting the tape's polarity changes nothing.
-6. An hour of tape reads in seconds, and in no more memory than a minute does.
+6. An hour of tape reads in seconds, and in no more memory than a minute does. Patterns that wait after a gap may take up to 5 MB more, however long the tape.
 7. A command never changes its input file, or leaves me half an output file.
 
 ## Other rules
 - In the standard layout, one blank line separates patterns, `swing` is always given, and voices come in the machine's order. Silent voices are left out, but a wholly silent pattern keeps its `kick` line.
 - A pattern file has no comments, since they couldn't come back from the tape. Its first mistake is reported with its line, and nothing is recorded. A file with no patterns is refused.
-- A good block whose number isn't above the last one given back, as after a splice, is ignored and counted, like one from another recording.
 - If no block can be read, `read` can't say how many were lost. It exits with 1, and leaves the `-o` file as it was. If only some are lost, it saves the rest.
 - A WAV that's shorter than its header says is read as far as it goes, with a warning, but `age` refuses it. A data size of 0xffffffff means "to the end of the input".
 - A WAV in any other format, such as stereo or 48 kHz, is refused rather than converted.
@@ -30,5 +28,5 @@
 - The same patterns always give the same tape, and the same options and `--seed` (1 by default) give the same wear.
 - `--wow`, `--hiss` and `--stretch` replace that part of `--years`. The limits are 200 years, 50% wow, 400% hiss, 100% stretch and 6,000 dropouts a minute.
 - A worn tape is padded with a little blank tape, so that wow never cuts off its end. Sound that's too loud clips.
-- From a pipe, `read` gives back blocks and reports losses up to 12 seconds of tape late, and `age` writes about 12 seconds behind its input.
+- From a pipe, `read` gives back blocks up to 12 seconds of tape late, and `age` writes about 12 seconds behind its input.
 - `read` uses several cores only if the tape is in a file, and the patterns go to a file or to standard output. With a named pipe or a device as `-o`, it reads as it would from a pipe.

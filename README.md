@@ -13,7 +13,9 @@ Keeps an imaginary drum machine's patterns on a simulated cassette. It records t
     lost blocks 4 to 5
     recovered 3 of 5, lost 2
 
-Patterns come back in order, and from one recording: that of the first good block. A good block from another recording, or one that comes after a higher number, is ignored and counted.
+Patterns come back once each and in order, wherever their blocks lie. A block's first good copy is used, and it's lost only if it has none. So the patterns after a gap wait until it's filled or the tape ends, and losses are reported at the end.
+
+They come from one recording: that of the first good block. A good block from another is ignored and counted.
 
 The exit code is 0 if all went well, 1 if `read` lost or ignored any block, and 2 for a bad option, a bad file or a failed write.
 
@@ -67,7 +69,7 @@ These are for an hour of tape (12,722 patterns, and 318 to 389 MB) in the page c
 | `record` | 0.23 s | 4.6 MB |
 | `age` | 0.3 s | 4.4 MB |
 
-`record` and `age` mostly wait for the disk. A minute or a full tape is read in the same memory as an hour, to within about 0.1 MB. Each core after the first takes about 0.45 MB of that, and `STET_CORES=1` keeps any command to one. A pipe is read on one core, in about 0.2 s and 2.8 MB.
+`record` and `age` mostly wait for the disk. A minute or a full tape is read in the same memory as an hour, to within about 0.1 MB. Each core after the first takes about 0.45 MB of that, and `STET_CORES=1` keeps any command to one. A gap adds 65 bytes for each block of the recording, which is 4.3 MB for a full tape. A pipe is read on one core, in about 0.2 s and 2.8 MB.
 
 Each crossing's meaning depends on the one before, but the clock soon forgets how it started. So it runs in 16 lanes of a vector (src/lanes.stet), and a file is read in sections on up to eight cores (src/sections.stet). Each lane or section starts from a guess, and its result is used only from where its state equals the true one. A bad guess costs time, and changes no answer.
 
@@ -82,9 +84,9 @@ Proved:
 - **Sections.** A bookmark has all of the plain reader's state, and joined sections give the plain reader's blocks for the samples that they played, whatever they guessed. That they play the file's own samples, each once and in order, is only tested.
 - **Polarity.** Inverting a tape's samples changes none of the blocks that are read from it. That `age --invert` does just that is only tested.
 - **No panic.** No sound makes the filter, the clock, the framer or the block decoder panic, and the framer always has room. That leaves out the WAV header, the sections and the printing.
-- **Accounting.** A good block is given back just if it's from the first good block's recording, and numbered above the last one given back. Any other is counted as ignored. The numbers that are skipped, or left at the end, count as lost, even if their blocks turn up later. A tape with a block missing, or with none, isn't called perfect. That every good block reaches this count is only tested, as are the printed text and the exit code.
+- **Accounting.** Each block that's given back is the first good copy of its number, from the first good block's recording, and the numbers only rise. A number counts as lost only when the tape has ended with no good copy of it. A tape with a block missing, or with none, isn't called perfect. That every good block reaches this count is only tested, as are the printed text and the exit code.
 - **Outputs.** Files are written in only one way, and only after the check that the output isn't the input that the command opens. That the check knows a file through a link or a redirection is only tested.
-- **Memory.** Turning samples into blocks never allocates. Reading the file, starting a section and printing do, so the whole program's memory is only tested.
+- **Memory.** Turning samples into blocks never allocates. Reading the file, starting a section, keeping the blocks after a gap and printing do, so the whole program's memory is only tested.
 
 The plain reader shares two pieces with the real one, so the proofs don't say that these are any good: the clock's rule for one crossing, and where between two samples a crossing falls. That's why getting the right bits off a tape is only tested.
 
@@ -97,6 +99,6 @@ Only tested:
 - Heavy wear gives no wrong pattern. That rests on the CRC-32, which random damage passes about once in four billion tries, and which doesn't stop forgery.
 - A crossing is timed to the exact tick. The wear and the printed text each agree with a plain version. A set of tapes and readings is byte for byte what it was before the program was tuned.
 - The wear model, the text format and the WAV files are as described here.
-- An hour reads in under 2 seconds, and a full tape in proportion, from a pipe or a file. Neither takes over a quarter of a megabyte more memory than a minute does on one core, plus under half a megabyte for each further core. That test needs Linux and 1.7 GB of temporary files, and fails without them.
+- An hour reads in under 2 seconds, and a full tape in proportion, from a pipe or a file. Neither takes over a quarter of a megabyte more memory than a minute does on one core, plus under half a megabyte for each further core. With its first block moved to the end, a full tape takes under 5 MB more. That test needs Linux and 1.7 GB of temporary files, and fails without them.
 - An output file is replaced whole or not at all, even if the power fails, and never if it's the input, whether by name, by a link or by a redirection.
 - Ctrl-C, SIGTERM and SIGHUP leave no part of a new output file behind.

@@ -184,24 +184,34 @@ fn report_lost(gap: Gap?) {
   io.print_error(if first == last { "lost block {first}" } else { "lost blocks {first} to {last}" })
 }
 
-fn give_back(good: Block, edit tally: Tally, edit text: Output) {
-  // A pattern is printed just when the tally admits its block, and the gap before it is reported.
+// Prints each pattern whose turn has come. A whole tape's may come at once, so `spill` is called
+// after each.
+fn give_back(edit tally: Tally, edit text: Output, spill: fn(edit Output) fails io.Error) {
+  // A pattern is printed just when the tally gives its block, and the gap before it is reported.
   claim before notation.write(shown, _) {
-    shown == good.pattern and last Tally.admit(_, admitted) returned :next(_) and admitted == good
+    last Tally.next returned some(turn) and shown == turn.good.pattern
   }
 
   claim if succeeds {
     notation.write.calls.size == tally.recovered - old tally.recovered
+      and last Tally.next returned none
   }
 
-  claim after Tally.admit(_, _) returned :next(gap) { report_lost(gap) called }
+  claim after Tally.next(_) returned some(turn) { report_lost(turn.lost_before) called }
 
-  :next(lost_before) = tally.admit(good) else return
-  report_lost(lost_before)
-  if tally.recovered > 1 { text.write("\n") }
-  var page = [u8(0); notation.page_size]
-  size = notation.write(good.pattern, edit page)
-  text.write(page[..size])
+  while tally.next() is some(turn) {
+    report_lost(turn.lost_before)
+    if tally.recovered > 1 { text.write("\n") }
+    var page = [u8(0); notation.page_size]
+    size = notation.write(turn.good.pattern, edit page)
+    text.write(page[..size])
+    spill(edit text)
+  }
+}
+
+fn hear(good: Block, edit tally: Tally, edit text: Output, spill: fn(edit Output) fails io.Error) {
+  tally.admit(good)
+  give_back(edit tally, edit text, spill)
 }
 
 // Returns false if the tape was cut short.
@@ -213,12 +223,12 @@ fn read_in_order(
 ) -> Bool {
   var reader = Reader()
   is_whole = tape.play(sound => {
-    reader.feed(sound, good => give_back(good, edit tally, edit text))
+    reader.feed(sound, good => hear(good, edit tally, edit text, (edit held) => held.spill(add)))
     text.flush()
     text.pass_on(add)
   })
 
-  reader.flush(good => give_back(good, edit tally, edit text))
+  reader.flush(good => hear(good, edit tally, edit text, (edit held) => held.spill(add)))
   is_whole
 }
 
@@ -240,7 +250,7 @@ fn read_on_cores(tape: wav.Stored, edit tally: Tally, edit text: Output) {
       write: (edit progress, index, edit output) => progress.joiner.join(
         Shelf.take_out(index),
         (at, edit sound) => tape.load(at, edit sound),
-        good => give_back(good, edit progress.tally, edit output),
+        good => hear(good, edit progress.tally, edit output, (edit _) => {}),
       ),
     )
   }
@@ -262,6 +272,8 @@ fn give_back_all(edit tape: wav.Source, out: Path?) -> Tally {
     }
 
     if not is_whole { io.print_error(cut_short) }
+    tally.end()
+    give_back(edit tally, edit text, (edit held) => held.spill(add))
 
     // Failing keeps an empty file from replacing an earlier reading.
     if tally.recovered == 0 { fail NothingReadable {} }
@@ -282,7 +294,7 @@ fn read(input: Path?, out: Path?) -> u8 {
   report_lost(tally.lost_at_end())
   if tally.strays > 0 {
     strays = tally.strays.with_noun("block", "blocks")
-    io.print_error("ignored {strays} from another recording, or out of order")
+    io.print_error("ignored {strays} from another recording")
   }
 
   count = tally.recording?.count else panic("a block was read")

@@ -211,7 +211,7 @@ fn model_reading(pieces: [Piece]) -> CommandResult {
 
   others = good.count(piece => piece.song != song)
   if others > 0 {
-    report += "ignored {others.with_noun("block", "blocks")} from another recording, or out of order\n"
+    report += "ignored {others.with_noun("block", "blocks")} from another recording\n"
   }
 
   CommandResult {
@@ -243,7 +243,7 @@ test "what's left of a recording that was taped over isn't passed off as the new
     expect read_tape(recorded(beats)[..start_of(3)] + older[start_of(3)..]) == CommandResult {
       exit_code: 1,
       stdout: only([1, 2]),
-      stderr: "lost block 3\nignored 1 block from another recording, or out of order\n"
+      stderr: "lost block 3\nignored 1 block from another recording\n"
         + "recovered 2 of 3, lost 1\n",
     }
   })
@@ -396,6 +396,30 @@ test "a file is read just as a pipe is, though it's damaged or cut short" with s
     write_file("tape", tape)
     expect run_command("read tape -o found") == read_tape(tape)
     expect read_file("found") == piped.stdout
+  })
+}
+
+test "a file whose halves are swapped is read in order on several cores" with scenarios {
+  with_tool(() => {
+    tape = long_tape()
+    write_file("tape", tape[..44] + tape[start_of(23)..] + tape[44..start_of(23)])
+    expect run_command("read tape") == read_tape(tape)
+  })
+}
+
+test "from a pipe, patterns come back before the tape ends, and losses only then" with scenarios {
+  with_tool(() => {
+    tape = recorded(List.filled(2, beats).join("\n"))
+    command = start_command("read -")
+    command.type_bytes(wav.header(none) + [1, 3, 2, 5].flat_map(number => block_of(tape, number)))
+    command.type_bytes(List.filled(2 * 13 * wav.sample_rate, u8(0)))
+    expect becomes_true(1s, () => command.stdout() == beats)
+    expect command.stderr() == ""
+
+    command.close_input()
+    expect command.wait_for_exit(1s) == 1
+    expect command.stdout() == "{beats}\n{only([2])}"
+    expect command.stderr() == "lost block 4\nlost block 6\nrecovered 4 of 6, lost 2\n"
   })
 }
 

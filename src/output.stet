@@ -92,6 +92,11 @@ pub fn Output.pass_on(edit self, add: fn([u8]) fails io.Error) {
   }
 }
 
+// Passes on what's held in memory. A file and standard output limit their own buffers.
+pub fn Output.spill(edit self, add: fn([u8]) fails io.Error) {
+  if @is_held() { @pass_on(add) }
+}
+
 // Empties the buffers, so that they don't grow. `pass_on` reports any printing that was lost.
 pub fn Output.flush(edit self) {
   match edit @place {

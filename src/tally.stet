@@ -1,27 +1,66 @@
-// Accounts for every block of a recording, as good blocks turn up.
+// Accounts for every block of a recording, as good blocks turn up in any order.
 //
-// Nothing in a damaged block can be trusted, not even its number. So the lost blocks are worked out
-// from the numbers that the good ones skip.
+// Nothing in a damaged block can be trusted, not even its number. So the lost blocks are those that
+// have had no good copy when the tape ends. Until then, the blocks after a gap wait.
 must only panic explicitly
 
-import ./block { Block, Number, Recording }
+import ./block { Block, Frame, Number, Recording }
 
 // A run of blocks that were lost, including both ends.
 pub data Gap { first: Number, last: Number } where first <= last
 
-pub type Verdict =
-  | next(lost_before: Gap?)  // Give this block back.
-  | stray                    // It's from another recording, or it's out of order.
+// A block to give back.
+pub data Turn { lost_before: Gap?, good: Block }
 
 pub type Tally {
   pub readonly recording: Recording? = none,  // The one that the first good block belongs to.
   pub readonly last: Size = 0,                // The number of the last block given back.
   pub readonly recovered: Size = 0,
-  pub readonly strays: Size = 0,
+  pub readonly strays: Size = 0,  // These are from other recordings.
+  pub readonly has_ended: Bool = false,
+  due: Block? = none,  // A block that came in its turn waits here, so that it needs no slot.
+  // There are no slots until a block comes early, and then there's one for each number. A full
+  // tape's frames take 4.3 MB, where its patterns would take over 5.
+  early: List<Frame?> = [],
+  heard: ProofOnly<List<Block>> = proof_only([]),  // Every block that it has admitted.
 }
+  claim @recording == @heard.first()?.recording
   claim @recovered <= @last <= (@recording?.count else 0)
+  claim @early.size == 0 or @early.size == @recording?.count
+  claim (@due?.number else 0) <= @last + 1 and (@due is none or @recording is not none)
+  // Until the tape ends, nothing is given up for lost, and every first copy that's to come is kept.
+  claim @has_ended or @recovered == @last
+  claim if @recording is some(known) {
+    every number in @last + 1..known.count + 1 {
+      kept(@due, @early, number) == first_copy(@heard, known, number)
+    }
+  }
+
+spec fn first_copy(heard: [Block], recording: Recording, number: Int) -> Block? {
+  claim if result is some(good) { good.recording == recording and good.number == number }
+  claim (result is none)
+    == every good in heard { good.recording != recording or good.number != number }
+
+  latest = heard.last() else return none
+  earlier = first_copy(heard[..heard.size - 1], recording, number)
+  if earlier is none and latest.recording == recording and latest.number == number {
+    latest
+  } else {
+    earlier
+  }
+}
+
+// The first good copy of one of the recording's blocks, on the tape so far.
+spec fn Tally.copy_of(self, number: Int) -> Block? { first_copy(@heard, try @recording, number) }
 
 pub fn Tally.new() -> Tally { Tally {} }
+
+// Returns the block with this number, if it's waiting to be given back.
+fn kept(due: Block?, early: [Frame?], number: Number) -> Block? {
+  if due?.number == number { return due }
+  slot = try early.get(number - 1)
+  block.decode(try slot)
+}
 
 // Whether the gap has just the numbers that are above `after` and below `before`.
 spec fn is_all_between(gap: Gap?, after: Int, before: Int) -> Bool {
@@ -32,29 +71,69 @@ spec fn is_all_between(gap: Gap?, after: Int, before: Int) -> Bool {
   }
 }
 
-pub fn Tally.admit(edit self, good: Block) -> Verdict {
-  claim @recording == (old @recording else good.recording)
-  claim (result is :next(_)) == (@recording == good.recording and good.number > old @last)
-  claim match result {
-    :next(gap) => is_all_between(gap, old @last, good.number)
-      and @last == good.number
-      and @recovered == old @recovered + 1
-    :stray => @last == old @last and @recovered == old @recovered and @strays == old @strays + 1
-  }
+// Takes the tape's next good block.
+pub fn Tally.admit(edit self, good: Block) {
+  require not @has_ended
+  claim @heard == old @heard + [good] and @last == old @last and not @has_ended
 
+  @heard = proof_only(@heard + [good])
   if @recording is none { @recording = good.recording }
-  if @recording != good.recording or good.number <= @last {
+  if @recording != good.recording {
     @strays += 1
-    return :stray
+    return
   }
 
-  gap = if good.number > @last + 1 { Gap { first: @last + 1, last: good.number - 1 } } else { none }
-  @last = good.number
-  @recovered += 1
-  :next(gap)
+  if good.number <= @last or kept(@due, @early, good.number) is not none { return }
+  if good.number == @last + 1 {
+    @due = good
+  } else {
+    @early.grow_to(good.recording.count, none)
+    @early[good.number - 1] = block.encode(good)
+  }
 }
 
-// Returns the blocks that are lost if the tape ends here.
+// No more blocks will come, so `next` stops waiting for those that are missing.
+pub fn Tally.end(edit self) { @has_ended = true }
+
+// Returns the next block to give back, if it's known yet.
+pub fn Tally.next(edit self) -> Turn? {
+  claim @heard == old @heard and @has_ended == old @has_ended
+  claim if result is some(Turn { lost_before, good }) {
+    good == @copy_of(@last)
+      and is_all_between(lost_before, old @last, @last)
+      and (@has_ended or lost_before is none)
+      and @recovered == old @recovered + 1
+  } else {
+    @last == old @last and @recovered == old @recovered and @copy_of(@last + 1) is none
+  }
+
+  // No block that has a good copy is passed over, or left behind when the tape has ended.
+  claim every number in old @last + 1..@last { @copy_of(number) is none }
+  claim if result is none and @has_ended {
+    every number in @last + 1..block.max_count + 1 { @copy_of(number) is none }
+  }
+
+  count = try @recording?.count
+  for number in @last + 1..count + 1 {
+    if kept(@due, @early, number) is some(good) {
+      lost_before = if number > @last + 1 {
+        Gap { first: @last + 1, last: number - 1 }
+      } else {
+        none
+      }
+
+      @last = number
+      @recovered += 1
+      return Turn { lost_before, good }
+    }
+
+    if not @has_ended { break }
+  }
+
+  none
+}
+
+// Returns the blocks after the last one given back.
 pub fn Tally.lost_at_end(self) -> Gap? {
   claim if @recording is some(known) { is_all_between(result, @last, known.count + 1) }
 

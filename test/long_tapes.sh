@@ -9,6 +9,7 @@ milliseconds_an_hour=2000
 max_kilobytes=6144
 spare_kilobytes=256
 kilobytes_a_core=480  # for the buffers of each core after the first
+waiting_kilobytes=$((5000000 / 1024))  # for the patterns after a gap
 
 fail() {
   echo "$1" >&2
@@ -52,6 +53,7 @@ from_a_pipe() {
     | STET_CORES=$cores "$PROGRAM" read - > found 2>&3 &
 }
 
+from_cat() { cat tape.wav 3>&- | STET_CORES=$cores "$PROGRAM" read - > found 2>&3 & }
 from_a_file() { STET_CORES=$cores "$PROGRAM" read tape.wav > found 2>&3 & }
 from_a_file_to_a_file() { STET_CORES=$cores "$PROGRAM" read tape.wav -o found 2>&3 & }
 
@@ -65,19 +67,23 @@ from_a_file_to_a_named_pipe() {
 # Prints the middle one of the runs' figures in this column.
 median() { cut -d ' ' -f "$1" runs | sort -n | sed -n "$(($(wc -l < runs) / 2 + 1))p"; }
 
-# Checks one way of reading, on this many cores, and keeps its peak in a file. Several cores get
-# five runs, since those vary with how the cores take turns.
-check() {
+# Checks the time of one way of reading, on $2 cores, and finds its `peak` over $3 runs.
+time_runs() {
   way=$1 cores=$2
-  for _ in $(seq $((cores == 1 ? 1 : 5))); do
+  for _ in $(seq "$3"); do
     measure "$way"
     echo "$kilobytes $milliseconds $elapsed"
   done > runs
   peak=$(median 1)
-  echo "$peak" > "$way.$cores.$count"
   echo "$count patterns, $way, $cores cores: $(median 2) ms of processor time, and $peak KB"
-
   [ "$(median 2)" -lt $max_milliseconds ] || fail "that's too slow"
+}
+
+# Checks its memory too, and keeps its peak in a file. Several cores get five runs, since those vary
+# with how the cores take turns.
+check() {
+  time_runs "$1" "$2" $(($2 == 1 ? 1 : 5))
+  echo "$peak" > "$way.$cores.$count"
   [ "$peak" -le $max_kilobytes ] || fail "that isn't a small amount of memory"
 
   # On a busy machine a minute is over before every core has joined in, so it's taken on one.
@@ -86,6 +92,23 @@ check() {
   if [ $count = $full ]; then
     [ "$peak" -le $(($(cat "$way.$cores.$hour") + spare_kilobytes)) ] || fail "an hour takes less"
   fi
+}
+
+# Moves block 1 to the tape's end, so that every other block has to wait for it.
+check_with_a_gap() {
+  time_runs from_cat 1 1
+  echo "$peak" > "from_cat.1.$count"
+  first=$((44 + 2 * 4410)) size=$((2 * 12480))
+  dd if=tape.wav of=block bs=1 skip=$first count=$size status=none
+  cat block >> tape.wav
+  dd if=/dev/zero of=tape.wav bs=1 seek=$first count=$size conv=notrunc status=none
+  printf '\377\377\377\377' | dd of=tape.wav bs=1 seek=40 conv=notrunc status=none
+  echo "With block 1 last:"
+  for run in from_cat.1 from_a_file.1 from_a_file.4 from_a_file_to_a_file.4 \
+    from_a_file_to_a_named_pipe.4; do
+    time_runs "${run%.*}" "${run#*.}" 1
+    [ "$peak" -le $(($(cat "$run.$count") + waiting_kilobytes)) ] || fail "waiting takes too much"
+  done
 }
 
 for count in $minute $hour $full; do
@@ -100,6 +123,7 @@ for count in $minute $hour $full; do
     check $way 1
     check $way 4
   done
+  [ $count != $full ] || check_with_a_gap
   rm tape.wav
 done
 
