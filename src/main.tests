@@ -249,6 +249,23 @@ test "what's left of a recording that was taped over isn't passed off as the new
   })
 }
 
+test "a leftover block at the start doesn't put a recording out of reach" with scenarios {
+  with_tool(() => {
+    older = recorded(only([3]))
+    write_file("tape", tape_with(block_of(older, 1) + recorded(beats)[44..]))
+    expect run_command("read tape") == CommandResult {
+      exit_code: 1,
+      stdout: only([3]),
+      stderr: "also on this tape: recording 2, saved with 3 patterns\nrecovered 1 of 1, lost 0\n",
+    }
+
+    expect run_command("read tape --recording 2") == CommandResult {
+      stdout: beats,
+      stderr: "also on this tape: recording 1, saved with 1 pattern\nrecovered 3 of 3, lost 0\n",
+    }
+  })
+}
+
 test "a file that's cut short is read as far as it goes" with scenarios {
   with_tool(() => {
     expect read_tape(recorded(beats)[..start_of(2) + 1]) == CommandResult {
