@@ -192,9 +192,22 @@ fn spliced(pieces: [Piece]) -> List<u8> {
 }
 
 // What `read` has to answer, worked out from the whole tape at once.
-fn model_reading(pieces: [Piece]) -> CommandResult {
+fn model_reading(pieces: [Piece], choice: Int?) -> CommandResult {
   good = pieces.filter(piece => not piece.is_damaged)
-  song = good.first()?.song else return blank
+  if good.is_empty() { return blank }
+  songs = Set.of(good.map(piece => piece.song)).keys()
+  nth = choice else 1
+  var others = ""
+  for index, other in songs {
+    size = if other == :single { "1 pattern" } else { "3 patterns" }
+    if index + 1 != nth {
+      others += "also on this tape: recording {index + 1}, saved with {size}\n"
+    }
+  }
+
+  song = songs.get(nth - 1)
+    else return CommandResult { exit_code: 1, stderr: "{others}no recording {nth} on this tape\n" }
+
   count = song.patterns().size
   numbers = List.filled_by(count, i => i + 1)
   found = numbers.filter(n => good.any(piece => piece.song == song and piece.number == n))
@@ -209,22 +222,23 @@ fn model_reading(pieces: [Piece]) -> CommandResult {
     }
   }
 
-  others = good.count(piece => piece.song != song)
-  if others > 0 {
-    report += "ignored {others.with_noun("block", "blocks")} from another recording\n"
-  }
-
   CommandResult {
-    exit_code: if found.size < count or others > 0 { 1 } else { 0 },
+    exit_code: if found.size < count or (songs.size > 1 and choice is none) { 1 } else { 0 },
     stdout: found.map(n => song.patterns()[n - 1]).join("\n"),
-    stderr: "{report}recovered {found.size} of {count}, lost {count - found.size}\n",
+    stderr: "{report}{others}recovered {found.size} of {count}, lost {count - found.size}\n",
   }
 }
 
-test "however a tape is spliced, a block comes back just if it has a good copy" (
+test "however a tape is spliced, each recording gives just its blocks that have a good copy" (
   pieces: List<Piece>,
 ) with scenarios {
-  with_tool(() => { expect read_tape(spliced(pieces)) == model_reading(pieces) })
+  with_tool(() => {
+    write_file("tape", spliced(pieces))
+    expect run_command("read tape") == model_reading(pieces, none)
+    for nth in 1..=Song.all.size + 1 {
+      expect run_command("read tape --recording {nth}") == model_reading(pieces, nth)
+    }
+  })
 }
 
 test "a tape with nothing readable doesn't replace an earlier reading" with scenarios {
