@@ -15,9 +15,13 @@ Keeps an imaginary drum machine's patterns on a simulated cassette. It records t
 
 Patterns come back once each and in order, wherever their blocks lie. A block's first good copy is used, and it's lost only if it has none. So the patterns after a gap wait until it's filled or the tape ends, and losses are reported at the end.
 
-They come from one recording: that of the first good block. A good block from another is ignored and counted.
+A tape may have several recordings, as when one was taped over another. They're numbered by where their first good blocks lie. `read --recording N` reads the Nth, where N is 1 to 99 and 1 is the default. The others among the first 99 are listed:
 
-The exit code is 0 if all went well, 1 if `read` lost or ignored any block, and 2 for a bad option, a bad file or a failed write.
+    also on this tape: recording 2, saved with 40 patterns
+
+If there's no Nth recording, `read` lists those that it found, and saves nothing.
+
+The exit code is 0 if all went well, and 2 for a bad option, a bad file or a failed write. It's 1 if `read` left something behind: a block of the chosen recording is lost, that recording isn't there, or the tape has another and `--recording` wasn't given.
 
 ## Patterns
 
@@ -84,7 +88,7 @@ Proved:
 - **Sections.** A bookmark has all of the plain reader's state, and joined sections give the plain reader's blocks for the samples that they played, whatever they guessed. That they play the file's own samples, each once and in order, is only tested.
 - **Polarity.** Inverting a tape's samples changes none of the blocks that are read from it. That `age --invert` does just that is only tested.
 - **No panic.** No sound makes the filter, the clock, the framer or the block decoder panic, and the framer always has room. That leaves out the WAV header, the sections and the printing.
-- **Accounting.** Each block that's given back is the first good copy of its number, from the first good block's recording, and the numbers only rise. A number counts as lost only when the tape has ended with no good copy of it. A tape with a block missing, or with none, isn't called perfect. That every good block reaches this count is only tested, as are the printed text and the exit code.
+- **Accounting.** The first 99 recordings are numbered by their first good blocks. Each block that's given back is the first good copy of its number in the chosen recording, and the numbers only rise. A number counts as lost only when the tape has ended with no good copy of it. A tape with a block missing, or with none, isn't called perfect. That every good block reaches this count is only tested, as are the printed text and the exit code.
 - **Outputs.** Files are written in only one way, and only after the check that the output isn't the input that the command opens. That the check knows a file through a link or a redirection is only tested.
 - **Memory.** Turning samples into blocks never allocates. Reading the file, starting a section, keeping the blocks after a gap and printing do, so the whole program's memory is only tested.
 

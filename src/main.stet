@@ -12,7 +12,7 @@ import ./reader { Reader }
 import ./recorder
 import ./sections { Joiner, Shelf }
 import ./survey
-import ./tally { Gap, Tally }
+import ./tally { Choice, Gap, Tally }
 import ./wav
 import ./wear { Ager, Wear }
 
@@ -40,6 +40,7 @@ data Age {
 
 data Read {
   out: cli.FileOrDash?,  // save the patterns here instead of printing them
+  recording: Choice?,    // which of the tape's recordings to read, from 1 (the default) to 99
 }
 
 data Survey {
@@ -57,7 +58,7 @@ Age is cli.Cli {
   stretch as "--stretch PERCENT"
 }
 
-Read is cli.Cli { out as "-o --out PATTERNS" }
+Read is cli.Cli { out as "-o --out PATTERNS", recording as "--recording N" }
 Survey is cli.Cli
 
 // Every output goes through `save_or_print`, and only after it's been told apart from the input.
@@ -177,7 +178,7 @@ fn age(input: Path?, out: Path?, faults: Wear, seed: Int) {
   })
 }
 
-type NothingReadable {}
+type NothingToSave {}
 
 fn report_lost(gap: Gap?) {
   Gap { first, last } = gap else return
@@ -259,8 +260,7 @@ fn read_on_cores(tape: wav.Stored, edit tally: Tally, edit text: Output) {
   tally = done.tally
 }
 
-fn give_back_all(edit tape: wav.Source, out: Path?) -> Tally {
-  var tally = Tally()
+fn give_back_all(edit tape: wav.Source, edit tally: Tally, out: Path?) {
   output.save_or_print(out, (edit text, add) => {
     is_whole = if tape.stored() is some(stored)
         and stored.sample_count > sections.min_size
@@ -276,28 +276,35 @@ fn give_back_all(edit tape: wav.Source, out: Path?) -> Tally {
     give_back(edit tally, edit text, (edit held) => held.spill(add))
 
     // Failing keeps an empty file from replacing an earlier reading.
-    if tally.recovered == 0 { fail NothingReadable {} }
+    if tally.recovered == 0 { fail NothingToSave {} }
   })
-
-  tally
 }
 
-// Returns the exit code, which is 0 only if every block came back.
-fn read(input: Path?, out: Path?) -> u8 {
+fn report_other_recordings(tally: Tally) {
+  for index, other in tally.recordings {
+    if index + 1 == tally.wanted() { continue }
+    patterns = other.count.with_noun("pattern", "patterns")
+    io.print_error("also on this tape: recording {index + 1}, saved with {patterns}")
+  }
+}
+
+// Returns the exit code, which is 0 only if nothing was left behind.
+fn read(input: Path?, out: Path?, choice: Choice?) -> u8 {
   refuse_to_overwrite(input, out)
-  var tape = wav.open(input)
-  tally = give_back_all(edit tape, out) catch NothingReadable(_) {
+  var tape = wav.open(input), tally = Tally(choice)
+  give_back_all(edit tape, edit tally, out) catch NothingToSave(_) {}
+  if tally.recordings.is_empty() {
     io.print_error("no block could be read: the tape is blank, or all of its blocks are lost")
     return 1
   }
 
   report_lost(tally.lost_at_end())
-  if tally.strays > 0 {
-    strays = tally.strays.with_noun("block", "blocks")
-    io.print_error("ignored {strays} from another recording")
+  report_other_recordings(tally)
+  count = tally.chosen()?.count else {
+    io.print_error("no recording {tally.wanted()} on this tape")
+    return 1
   }
 
-  count = tally.recording?.count else panic("a block was read")
   io.print_error("recovered {tally.recovered} of {count}, lost {count - tally.recovered}")
   if tally.is_perfect() { 0 } else { 1 }
 }
@@ -307,7 +314,7 @@ fn run(command: Command) -> u8 {
   match command {
     :record(patterns, options) => record(patterns.path(), options.out.path())
     :age(tape, options) => age(tape.path(), options.out.path(), options.faults(), options.seed)
-    :read(tape, options) => return read(tape.path(), options.out?.path())
+    :read(tape, options) => return read(tape.path(), options.out?.path(), options.recording)
     :survey(options) => io.write_stdout(survey.report(options.blocks, options.seed))
   }
 

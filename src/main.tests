@@ -257,7 +257,7 @@ test "what's left of a recording that was taped over isn't passed off as the new
     expect read_tape(recorded(beats)[..start_of(3)] + older[start_of(3)..]) == CommandResult {
       exit_code: 1,
       stdout: only([1, 2]),
-      stderr: "lost block 3\nignored 1 block from another recording\n"
+      stderr: "lost block 3\nalso on this tape: recording 2, saved with 3 patterns\n"
         + "recovered 2 of 3, lost 1\n",
     }
   })
@@ -277,6 +277,26 @@ test "a leftover block at the start doesn't put a recording out of reach" with s
       stdout: beats,
       stderr: "also on this tape: recording 1, saved with 1 pattern\nrecovered 3 of 3, lost 0\n",
     }
+  })
+}
+
+test "a recording that isn't on the tape saves nothing" with scenarios {
+  with_tool(() => {
+    _ = recorded(beats)
+    expect run_command("read tape --recording 99 -o {each("beats", "new")}") == CommandResult {
+      exit_code: 1,
+      stderr: "also on this tape: recording 1, saved with 3 patterns\nno recording 99 on this tape\n",
+    }
+
+    expect read_file("beats") == beats and read_file("new") is none
+  })
+}
+
+test "read refuses a recording's number that isn't 1 to 99" with scenarios {
+  with_tool(() => {
+    _ = recorded(beats)
+    result = run_command("read tape --recording={each("0", "100", "-1", "two")}")
+    expect result.exit_code == 2 and result.stdout == "" and result.stderr.contains("--recording")
   })
 }
 

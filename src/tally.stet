@@ -1,10 +1,15 @@
-// Accounts for every block of a recording, as good blocks turn up in any order.
+// Accounts for every block of the chosen recording, as good blocks turn up in any order.
 //
 // Nothing in a damaged block can be trusted, not even its number. So the lost blocks are those that
 // have had no good copy when the tape ends. Until then, the blocks after a gap wait.
 must only panic explicitly
 
 import ./block { Block, Frame, Number, Recording }
+
+const max_recordings = 99
+
+// Recordings are numbered by where their first good blocks lie.
+pub type Choice = Int where 1 <= it <= max_recordings
 
 // A run of blocks that were lost, including both ends.
 pub data Gap { first: Number, last: Number } where first <= last
@@ -13,10 +18,10 @@ pub data Gap { first: Number, last: Number } where first <= last
 pub data Turn { lost_before: Gap?, good: Block }
 
 pub type Tally {
-  pub readonly recording: Recording? = none,  // The one that the first good block belongs to.
-  pub readonly last: Size = 0,                // The number of the last block given back.
+  pub readonly choice: Choice?,  // This is none if the user made none.
+  pub readonly recordings: List<Recording> = [],
+  pub readonly last: Size = 0,  // The number of the last block given back.
   pub readonly recovered: Size = 0,
-  pub readonly strays: Size = 0,  // These are from other recordings.
   pub readonly has_ended: Bool = false,
   due: Block? = none,  // A block that came in its turn waits here, so that it needs no slot.
   // There are no slots until a block comes early, and then there's one for each number. A full
@@ -24,17 +29,25 @@ pub type Tally {
   early: List<Frame?> = [],
   heard: ProofOnly<List<Block>> = proof_only([]),  // Every block that it has admitted.
 }
-  claim @recording == @heard.first()?.recording
-  claim @recovered <= @last <= (@recording?.count else 0)
-  claim @early.size == 0 or @early.size == @recording?.count
-  claim (@due?.number else 0) <= @last + 1 and (@due is none or @recording is not none)
+  claim @recordings == recordings_in(@heard).first_items(max_recordings)
+  claim @recovered <= @last <= (@chosen()?.count else 0)
+  claim @early.size == 0 or @early.size == @chosen()?.count
+  claim (@due?.number else 0) <= @last + 1 and (@due is none or @chosen() is not none)
   // Until the tape ends, nothing is given up for lost, and every first copy that's to come is kept.
   claim @has_ended or @recovered == @last
-  claim if @recording is some(known) {
+  claim if @chosen() is some(known) {
     every number in @last + 1..known.count + 1 {
       kept(@due, @early, number) == first_copy(@heard, known, number)
     }
   }
+
+spec fn recordings_in(heard: [Block]) -> [Recording] {
+  claim every good in heard { result.has(good.recording) }
+
+  latest = heard.last() else return []
+  earlier = recordings_in(heard[..heard.size - 1])
+  if earlier.has(latest.recording) { earlier } else { earlier + [latest.recording] }
+}
 
 spec fn first_copy(heard: [Block], recording: Recording, number: Int) -> Block? {
   claim if result is some(good) { good.recording == recording and good.number == number }
@@ -50,10 +63,16 @@ spec fn first_copy(heard: [Block], recording: Recording, number: Int) -> Block? 
   }
 }
 
-// The first good copy of one of the recording's blocks, on the tape so far.
-spec fn Tally.copy_of(self, number: Int) -> Block? { first_copy(@heard, try @recording, number) }
+// The first good copy of one of the chosen recording's blocks, on the tape so far.
+spec fn Tally.copy_of(self, number: Int) -> Block? { first_copy(@heard, try @chosen(), number) }
 
-pub fn Tally.new() -> Tally { Tally {} }
+pub fn Tally.new(choice: Choice?) -> Tally { Tally { choice } }
+
+// The number of the recording that's being read.
+pub fn Tally.wanted(self) -> Choice { @choice else 1 }
+
+// Returns none until one of its blocks has turned up.
+pub fn Tally.chosen(self) -> Recording? { @recordings.get(@wanted() - 1) }
 
 // Returns the block with this number, if it's waiting to be given back.
 fn kept(due: Block?, early: [Frame?], number: Number) -> Block? {
@@ -76,13 +95,13 @@ pub fn Tally.admit(edit self, good: Block) {
   require not @has_ended
   claim @heard == old @heard + [good] and @last == old @last and not @has_ended
 
+  wanted = @wanted()
   @heard = proof_only(@heard + [good])
-  if @recording is none { @recording = good.recording }
-  if @recording != good.recording {
-    @strays += 1
-    return
+  if @recordings.size < max_recordings and not @recordings.has(good.recording) {
+    @recordings.push(good.recording)
   }
 
+  if good.recording != @recordings.get(wanted - 1) { return }
   if good.number <= @last or kept(@due, @early, good.number) is not none { return }
   if good.number == @last + 1 {
     @due = good
@@ -113,7 +132,7 @@ pub fn Tally.next(edit self) -> Turn? {
     every number in @last + 1..block.max_count + 1 { @copy_of(number) is none }
   }
 
-  count = try @recording?.count
+  count = try @chosen()?.count
   for number in @last + 1..count + 1 {
     if kept(@due, @early, number) is some(good) {
       lost_before = if number > @last + 1 {
@@ -135,17 +154,18 @@ pub fn Tally.next(edit self) -> Turn? {
 
 // Returns the blocks after the last one given back.
 pub fn Tally.lost_at_end(self) -> Gap? {
-  claim if @recording is some(known) { is_all_between(result, @last, known.count + 1) }
+  claim if @chosen() is some(known) { is_all_between(result, @last, known.count + 1) }
 
-  count = try @recording?.count
+  count = try @chosen()?.count
   if @last < count { Gap { first: @last + 1, last: count } } else { none }
 }
 
+// Whether nothing is left behind that the user didn't choose to leave.
 pub fn Tally.is_perfect(self) -> Bool {
   // A tape isn't called perfect while a block is missing, and nor is a blank one.
   claim if result {
     @recovered > 0 and @last == @recovered and @lost_at_end() is none
   }
 
-  @recording?.count == @recovered and @strays == 0
+  @chosen()?.count == @recovered and (@choice is not none or @recordings.size == 1)
 }

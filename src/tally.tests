@@ -23,7 +23,7 @@ test "every block is given back or reported lost, once and in order" (
   theirs = some_blocks(6, seed: 2)
   arrivals = [ours[first]] + later.map(((i, is_ours)) => if is_ours { ours[i] } else { theirs[i] })
 
-  var tally = Tally(), turns = List<Turn>()
+  var tally = Tally(none), turns = List<Turn>()
   for at, arrival in arrivals {
     turns += tally.turns_after([arrival])
 
@@ -38,13 +38,14 @@ test "every block is given back or reported lost, once and in order" (
   expect accounted + numbers_in(tally.lost_at_end()) == [1, 2, 3, 4, 5, 6]
   expect turns.map(turn => turn.good) == ours.filter(saved => arrivals.has(saved))
   expect tally.recovered == turns.size
-  expect tally.strays == arrivals.count(arrival => theirs.has(arrival))
-  expect tally.is_perfect() == (turns.size == 6 and tally.strays == 0)
+  is_alone = arrivals.all(arrival => ours.has(arrival))
+  expect tally.recordings.size == if is_alone { 1 } else { 2 }
+  expect tally.is_perfect() == (turns.size == 6 and is_alone)
 }
 
 test "a tally is perfect from its last block until one of another recording" {
   blocks = some_blocks(2)
-  var tally = Tally()
+  var tally = Tally(none)
   for good in blocks {
     expect not tally.is_perfect()
     expect tally.turns_after([good]) == [Turn { lost_before: none, good }]
@@ -57,7 +58,16 @@ test "a tally is perfect from its last block until one of another recording" {
 test "of two good copies that differ, the first is used" {
   [one, two, three] = some_blocks(3) else panic("there are three")
   (forged, is_early) = (Block { ..two, pattern: three.pattern }, each(false, true))
-  var tally = Tally()
+  var tally = Tally(none)
   if not is_early { expect tally.turns_after([one]).size == 1 }
   expect tally.turns_after([two, forged, one, forged]).last()?.good == two
+}
+
+test "the first 99 recordings are numbered, and a later one is never mixed in" {
+  singles = List.filled_by(101, seed => some_blocks(1, seed)[0])
+  choice = each(1, 98, 99)
+  var tally = Tally(choice)
+  expect tally.turns_after(singles + singles.reversed())
+    == [Turn { lost_before: none, good: singles[choice - 1] }]
+  expect tally.recordings == singles[..99].map(good => good.recording) and tally.is_perfect()
 }
