@@ -250,6 +250,19 @@ test "a tape with nothing readable doesn't replace an earlier reading" with scen
   })
 }
 
+const kept = "kept the old file: give -o a new name to save this reading\n"
+
+test "a partial reading doesn't replace a whole one" with scenarios {
+  with_tool(() => {
+    var tape = recorded(beats)
+    tape[start_of(2) + 9000..start_of(2) + 9400].fill(0)
+    result = run_command("read - -o beats", input: tape)
+    expect read_file("beats") == beats
+    expect result
+      == CommandResult { exit_code: 1, stderr: "lost block 2\nrecovered 2 of 3, lost 1\n{kept}" }
+  })
+}
+
 test "what's left of a recording that was taped over isn't passed off as the new one"
     with scenarios {
   with_tool(() => {
