@@ -252,6 +252,63 @@ test "a tape with nothing readable doesn't replace an earlier reading" with scen
 
 const kept = "kept the old file: give -o a new name to save this reading\n"
 
+type OldFile = missing | empty | filled
+type Nth = Int where 1 <= it <= 4
+
+test "however a reading ends, it replaces a file that has anything in it only if it exits with 0" (
+  pieces: List<Piece>,
+  choice: Nth?,
+  old_file: OldFile,
+) with scenarios {
+  with_tool(() => {
+    write_file("tape", spliced(pieces))
+    if old_file != :missing {
+      write_file("out", if old_file == :filled { "\n" } else { "" })
+    }
+
+    (before, names) = (read_file("out"), file_names())
+    option = if choice is some(nth) { " --recording {nth}" } else { "" }
+    result = run_command("read tape -o out{option}")
+
+    printed = model_reading(pieces, choice)
+    has_patterns = not printed.stdout.is_empty()
+    is_kept = has_patterns and printed.exit_code == 1 and old_file == :filled
+    if has_patterns and not is_kept {
+      expect read_file("out") == printed.stdout
+    } else {
+      expect read_file("out") == before and file_names() == names
+    }
+
+    expect result == CommandResult {
+      exit_code: printed.exit_code,
+      stderr: if is_kept { printed.stderr + kept } else { printed.stderr },
+    }
+  })
+}
+
+test "a partial reading keeps a whole one that was saved while it listened" with scenarios {
+  with_tool(() => {
+    tape = recorded(beats)
+    partial = start_command("read - -o out")
+    before = file_names()
+    partial.type_bytes(wav.header(none) + block_of(tape, 1))
+    expect becomes_true(1s, () => file_names() != before)
+    expect run_command("read tape -o out").exit_code == 0
+
+    partial.close_input()
+    expect partial.wait_for_exit(1s) == 1
+    expect read_file("out") == beats and partial.stderr().ends_with(kept)
+  })
+}
+
+test "whatever fails, a partial reading leaves the old file" with scenarios {
+  with_tool(() => {
+    write_file("tape", tape_with(block_of(recorded(beats), 1)))
+    simulate(() => { _ = run_command("read tape -o beats") })
+    expect read_file("beats") == beats
+  })
+}
+
 test "a partial reading doesn't replace a whole one" with scenarios {
   with_tool(() => {
     var tape = recorded(beats)
