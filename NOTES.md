@@ -4,7 +4,6 @@
 - **How mild is "mildly worn"?** Taken as up to 20 years in the wear model: 5% wow, 20% hiss and 10% stretch together, with no dropouts. There's no error correction, so a dropout costs the block that it lands on.
 - **Is "exactly what was saved" the patterns or the text file?** Taken as the patterns. They come back in one standard layout, and a file in that layout comes back byte for byte.
 - **Should sound past the size in a WAV's header be read?** Taken as no, and nothing is said about it. So a capture whose size was left at 0 reads as blank, `age` copies it as an empty tape, and two WAVs joined by `cat` count as the first alone. The alternative is to warn, or to read on.
-- **Should a partial reading replace the `-o` file?** Taken as yes, with exit code 1, even if that file held a better reading. The alternative is to leave it as it was.
 - **How fixed is "a small fixed amount of memory"?** Taken as buffers whose size doesn't depend on the tape's length. There's a set for each core, up to eight, so a file takes more than a pipe does. The peak varies from run to run with how the cores take turns, so rule 6 is measured to within a quarter of a megabyte.
 
 ## Rules that must always hold
@@ -16,11 +15,13 @@
 6. An hour of tape reads in seconds, and in no more memory than a minute does. Patterns that wait after a gap may take up to 5 MB more, however long the tape.
 7. A command never changes its input file, or leaves me half an output file.
 8. Another recording's pattern is never mixed in.
+9. A reading that exits with 1 never replaces a file that has anything in it.
 
 ## Other rules
 - In the standard layout, one blank line separates patterns, `swing` is always given, and voices come in the machine's order. Silent voices are left out, but a wholly silent pattern keeps its `kick` line.
 - A pattern file has no comments, since they couldn't come back from the tape. Its first mistake is reported with its line, and nothing is recorded. A file with no patterns is refused.
-- If no block can be read, `read` can't say how many were lost. It exits with 1, and leaves the `-o` file as it was. If only some are lost, it saves the rest.
+- If no block can be read, `read` can't say how many were lost. It exits with 1, and leaves the `-o` file as it was.
+- Whether the `-o` file has anything in it is decided when the tape ends. Standard output and standard error count as pipes, even if the shell sent them to a file, so `read worn.wav >> beats.txt` adds what was rescued.
 - Recordings of the very same patterns are copies of one recording. Those after a tape's 99th aren't mentioned.
 - A WAV that's shorter than its header says is read as far as it goes, with a warning, but `age` refuses it. A data size of 0xffffffff means "to the end of the input".
 - A WAV in any other format, such as stereo or 48 kHz, is refused rather than converted.

@@ -21,7 +21,7 @@ A tape may have several recordings, as when one was taped over another. They're 
 
 If there's no Nth recording, `read` lists those that it found, and saves nothing.
 
-The exit code is 0 if all went well, and 2 for a bad option, a bad file or a failed write. It's 1 if `read` left something behind: a block of the chosen recording is lost, that recording isn't there, or the tape has another and `--recording` wasn't given.
+The exit code is 0 if all went well, and 2 for a bad option, a bad file or a failed write. It's 1 if `read` left something behind: a block of the chosen recording is lost, that recording isn't there, or the tape has another and `--recording` wasn't given. Such a reading leaves an `-o` file that has anything in it as it was. A new name, an empty file, a pipe or a device gets the rescued patterns.
 
 ## Patterns
 
@@ -90,6 +90,7 @@ Proved:
 - **No panic.** No sound makes the filter, the clock, the framer or the block decoder panic, and the framer always has room. That leaves out the WAV header, the sections and the printing.
 - **Accounting.** The first 99 recordings are numbered by their first good blocks. Each block that's given back is the first good copy of its number in the chosen recording, and the numbers only rise. A number counts as lost only when the tape has ended with no good copy of it. A tape with a block missing, or with none, isn't called perfect. That every good block reaches this count is only tested, as are the printed text and the exit code.
 - **Outputs.** Files are written in only one way, and only after the check that the output isn't the input that the command opens. That the check knows a file through a link or a redirection is only tested.
+- **A better reading.** A reading that isn't perfect gives up on its save, unless its last look at the `-o` file found nothing to replace. That the look is right, and that giving up leaves the file alone, are only tested. The look can't see a file that another program saves in the moment after it.
 - **Memory.** Turning samples into blocks never allocates. Reading the file, starting a section, keeping the blocks after a gap and printing do, so the whole program's memory is only tested.
 
 The plain reader shares two pieces with the real one, so the proofs don't say that these are any good: the clock's rule for one crossing, and where between two samples a crossing falls. That's why getting the right bits off a tape is only tested.

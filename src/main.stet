@@ -178,7 +178,8 @@ fn age(input: Path?, out: Path?, faults: Wear, seed: Int) {
   })
 }
 
-type NothingToSave {}
+// Why a reading wasn't saved.
+type Unsaved = no_patterns | kept_old_file
 
 fn report_lost(gap: Gap?) {
   Gap { first, last } = gap else return
@@ -262,6 +263,11 @@ fn read_on_cores(tape: wav.Stored, edit tally: Tally, edit text: Output) {
 
 fn give_back_all(edit tape: wav.Source, edit tally: Tally, out: Path?) {
   output.save_or_print(out, (edit text, add) => {
+    // A reading that isn't perfect goes on to be saved only if there was nothing to replace.
+    claim if succeeds {
+      tally.is_perfect() or last Output.would_replace(_, out) returned false
+    }
+
     is_whole = if tape.stored() is some(stored)
         and stored.sample_count > sections.min_size
         and not text.is_held() {
@@ -275,8 +281,9 @@ fn give_back_all(edit tape: wav.Source, edit tally: Tally, out: Path?) {
     tally.end()
     give_back(edit tally, edit text, (edit held) => held.spill(add))
 
-    // Failing keeps an empty file from replacing an earlier reading.
-    if tally.recovered == 0 { fail NothingToSave {} }
+    // Failing leaves the old file as it was. That's looked at last, as a tape can take hours.
+    if tally.recovered == 0 { fail Unsaved.no_patterns }
+    if not tally.is_perfect() and text.would_replace(out) { fail Unsaved.kept_old_file }
   })
 }
 
@@ -291,8 +298,8 @@ fn report_other_recordings(tally: Tally) {
 // Returns the exit code, which is 0 only if nothing was left behind.
 fn read(input: Path?, out: Path?, choice: Choice?) -> u8 {
   refuse_to_overwrite(input, out)
-  var tape = wav.open(input), tally = Tally(choice)
-  give_back_all(edit tape, edit tally, out) catch NothingToSave(_) {}
+  var tape = wav.open(input), tally = Tally(choice), unsaved: Unsaved? = none
+  give_back_all(edit tape, edit tally, out) catch Unsaved(reason) { unsaved = reason }
   if tally.recordings.is_empty() {
     io.print_error("no block could be read: the tape is blank, or all of its blocks are lost")
     return 1
@@ -306,6 +313,10 @@ fn read(input: Path?, out: Path?, choice: Choice?) -> u8 {
   }
 
   io.print_error("recovered {tally.recovered} of {count}, lost {count - tally.recovered}")
+  if unsaved == :kept_old_file {
+    io.print_error("kept the old file: give -o a new name to save this reading")
+  }
+
   if tally.is_perfect() { 0 } else { 1 }
 }
 

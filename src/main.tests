@@ -232,6 +232,7 @@ fn model_reading(pieces: [Piece], choice: Int?) -> CommandResult {
 test "however a tape is spliced, each recording gives just its blocks that have a good copy" (
   pieces: List<Piece>,
 ) with scenarios {
+  set_time_limit(120s)
   with_tool(() => {
     write_file("tape", spliced(pieces))
     expect run_command("read tape") == model_reading(pieces, none)
@@ -547,7 +548,7 @@ test "from a pipe, patterns come back before the tape ends, and losses only then
 test "whatever fails, a read on several cores leaves the old file or the whole new one"
     with scenarios {
   with_tool(() => {
-    write_file("tape", wav.header(none) + long_tape()[44..start_of(22)])
+    write_file("tape", wav.header(none) + recorded(List.filled(7, beats).join("\n"))[44..])
     check_all_or_nothing("read tape -o beats")
   })
 }

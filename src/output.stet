@@ -29,13 +29,15 @@ pub inline fn save_or_print<E>(
       :file(used) = take output.place else panic("an output keeps its place")
       writer = used
     })) catch io.Error(error) {
-      if has_begun { fail error }
+      // A stream is refused in one of these ways. A file mustn't get a second try below, where
+      // `would_replace` would take it for one.
+      if has_begun or error.reason is not (:not_file | :invalid | :denied) { fail error }
     }
 
     if has_begun { return }
   }
 
-  // If a file couldn't be begun, this reports why.
+  // If a file was refused, this reports why.
   io.save_or_print(out, add => {
     var output = Output { place: if out is none { :stdout } else { :held([]) } }
     fill(edit output, add)
@@ -108,6 +110,12 @@ pub fn Output.flush(edit self) {
 
 // Whether all that's written stays in memory until `pass_on`, which `fold` can't call.
 pub fn Output.is_held(self) -> Bool { @place is :held(_) }
+
+// Whether this, the output for `out`, would now replace a file that has anything in it. A stream
+// replaces nothing, even if it's been redirected to a file.
+pub fn Output.would_replace(self, out: Path?) -> Bool {
+  @place is :file(_) and out is some(path) and io.stat(path) is some(found) and found.size > 0
+}
 
 type Progress<S> { state: S, output: Output }
 type Jobs { next: Size, end: Size }

@@ -34,6 +34,31 @@ head -c 70000 tape.wav > short.wav
 expect_exit 1 "$PROGRAM" read short.wav
 expect_text err 'lost blocks 3 to 5'
 
+# A partial reading keeps a file that has anything in it, even behind a link. Any stream gets it.
+cp out rescued
+cp "$beats" whole
+ln -s whole whole.soft
+for name in whole whole.soft; do
+  expect_exit 1 "$PROGRAM" read short.wav -o $name
+  expect_text err 'kept the old file'
+  cmp whole "$beats"
+done
+
+ln -s /dev/stdout stdout.soft
+mkfifo pipe
+for name in - /dev/stdout stdout.soft /dev/fd/4 pipe /dev/null; do
+  [ $name != pipe ] || cat pipe > piped &
+  expect_exit 1 "$PROGRAM" read short.wav -o $name 4> fourth
+  wait
+  [ "$(tail -n 1 err)" = 'recovered 2 of 5, lost 3' ]
+  case $name in
+    /dev/fd/4) cmp fourth rescued ;;
+    pipe) cmp piped rescued ;;
+    /dev/null) ;;
+    *) cmp out rescued ;;
+  esac
+done
+
 expect_exit 2 "$PROGRAM" record missing -o tape.wav
 expect_text err 'no such file or folder'
 
