@@ -397,6 +397,38 @@ test "read accepts the headers that other programs write" with scenarios {
   })
 }
 
+// The tape, with these as its header's sizes for the whole file and for the sound.
+fn with_sizes(tape: [u8], file_size: u32, data_size: u32) -> List<u8> {
+  var changed = copy tape
+  changed.store_le32(4, file_size)
+  changed.store_le32(40, data_size)
+  changed
+}
+
+fn halved(tape: [u8]) -> List<u8> {
+  with_sizes(tape, tape.load_le32(4) / 2, tape.load_le32(40) / 2)
+}
+
+const too_long = "the file goes on after its header says that it should end"
+
+test "read hears the sound that's past its header's sizes" with scenarios {
+  with_tool(() => {
+    tape = recorded(beats)
+    joined = tape_with(tape[44..start_of(3)]) + tape_with(tape[start_of(3)..])
+    expect read_tape(each(with_sizes(tape, 36, 0), halved(tape), joined)) == perfect
+  })
+}
+
+test "age copies a capture whose size is 0, and refuses one whose sizes are halved" with scenarios {
+  with_tool(() => {
+    tape = recorded(beats)
+    expect run_command("age - -o worn", input: with_sizes(tape, 36, 0)) == CommandResult {}
+    expect bytes_of("worn") == wav.header(none) + tape[44..]
+    expect run_command("age - -o half", input: halved(tape)) == refused(too_long)
+    expect read_file_bytes("half") is none
+  })
+}
+
 test "read refuses a file that isn't a tape" with scenarios {
   with_tool(() => {
     header = wav.header(0)
