@@ -429,6 +429,45 @@ test "age copies a capture whose size is 0, and refuses one whose sizes are halv
   })
 }
 
+// Sizes that a header might give for something of this size.
+fn sizes_near(size: Int) -> List<u32> {
+  [0, 1, size / 2, size - 2, size - 1, size, size + 1, size + 2, 0xffff_ffff].map(n => u32(n))
+}
+
+test "whatever a header's sizes are, read hears it all, and age drops only other chunks"
+    with scenarios {
+  with_tool(() => {
+    fresh = recorded(only([1]))
+    sound = fresh[44..]
+    (file_size, data_size) = (each(sizes_near(fresh.size - 8)), each(sizes_near(sound.size)))
+    tape = with_sizes(fresh, file_size, data_size)
+    write_file("tape", tape)
+    is_open = data_size == 0 or data_size == 0xffff_ffff
+    is_short = not is_open and data_size / 2 > sound.size / 2
+    is_long = not is_open and sound.size > data_size and tape.size - 8 > file_size
+    warning = if is_short { "{cut_short}\n" } else { "" }
+    for name in ["tape", "-"] {
+      expect run_command("read {name}", input: tape)
+        == CommandResult { stdout: only([1]), stderr: "{warning}recovered 1 of 1, lost 0\n" }
+
+      write_file("worn", "old")
+      result = run_command("age {name} -o worn", input: tape)
+      if is_short or is_long {
+        expect result == refused(if is_short { cut_short } else { too_long })
+        expect read_file("worn") == "old"
+      } else {
+        expect result == CommandResult {}
+        expect bytes_of("worn")
+          == if is_open {
+            wav.header(none) + sound
+          } else {
+            tape_with(sound[..Int(data_size) / 2 * 2])
+          }
+      }
+    }
+  })
+}
+
 test "read refuses a file that isn't a tape" with scenarios {
   with_tool(() => {
     header = wav.header(0)
@@ -557,6 +596,14 @@ test "a file whose halves are swapped is read in order on several cores" with sc
   with_tool(() => {
     tape = long_tape()
     write_file("tape", tape[..44] + tape[start_of(23)..] + tape[44..start_of(23)])
+    expect run_command("read tape") == read_tape(tape)
+  })
+}
+
+test "a file is read to its end on several cores, whatever its header says" with scenarios {
+  with_tool(() => {
+    tape = long_tape()
+    write_file("tape", with_sizes(tape, 36, each(0, 2, tape.load_le32(40) / 2)))
     expect run_command("read tape") == read_tape(tape)
   })
 }
