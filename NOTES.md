@@ -3,7 +3,6 @@
 ## Open questions about the spec
 - **How mild is "mildly worn"?** Taken as up to 20 years in the wear model: 5% wow, 20% hiss and 10% stretch together, with no dropouts. There's no error correction, so a dropout costs the block that it lands on.
 - **Is "exactly what was saved" the patterns or the text file?** Taken as the patterns. They come back in one standard layout, and a file in that layout comes back byte for byte.
-- **Should sound past the size in a WAV's header be read?** Taken as no, and nothing is said about it. So a capture whose size was left at 0 reads as blank, `age` copies it as an empty tape, and two WAVs joined by `cat` count as the first alone. The alternative is to warn, or to read on.
 - **How fixed is "a small fixed amount of memory"?** Taken as buffers whose size doesn't depend on the tape's length. There's a set for each core, up to eight, so a file takes more than a pipe does. The peak varies from run to run with how the cores take turns, so rule 6 is measured to within a quarter of a megabyte.
 
 ## Rules that must always hold
@@ -23,7 +22,8 @@
 - If no block can be read, `read` can't say how many were lost. It exits with 1, and leaves the `-o` file as it was.
 - Whether the `-o` file has anything in it is decided when the tape ends. Standard output and standard error count as pipes, even if the shell sent them to a file, so `read worn.wav >> beats.txt` adds what was rescued.
 - Recordings of the very same patterns are copies of one recording. Those after a tape's 99th aren't mentioned.
-- A WAV that's shorter than its header says is read as far as it goes, with a warning, but `age` refuses it. A data size of 0xffffffff means "to the end of the input".
+- A WAV that's shorter than its header says is read as far as it goes, with a warning, but `age` refuses it. A data size of 0 or 0xffffffff means "to the end of the input", and `age` then writes 0xffffffff.
+- `age` takes whatever lies between the end of the sound and the end of the whole file, as the header measures them, for other chunks, and leaves it out of its copy. `read` hears it as sound.
 - A WAV in any other format, such as stereo or 48 kHz, is refused rather than converted.
 - An output that's the input is refused, whether each is named or redirected. A command can't see behind a pipe, so `cat tape.wav | cassette read - -o tape.wav` does replace the tape.
 - An output file is written under a hidden name beside it. After `kill -9` or a power cut that may remain, until the same output is saved again.

@@ -21,6 +21,8 @@ A tape may have several recordings, as when one was taped over another. They're 
 
 If there's no Nth recording, `read` lists those that it found, and saves nothing.
 
+`read` listens to the end of its input, whatever the WAV header's sizes say, so two WAVs joined by `cat` are one tape. `age` refuses a file that's shorter than its header says, or that goes on past both the sound and the whole file as the header measures them. It copies one whose data size is 0 to its end.
+
 The exit code is 0 if all went well, and 2 for a bad option, a bad file or a failed write. It's 1 if `read` left something behind: a block of the chosen recording is lost, that recording isn't there, or the tape has another and `--recording` wasn't given. Such a reading leaves an `-o` file that has anything in it as it was. A new name, an empty file, a pipe or a device gets the rescued patterns.
 
 ## Patterns

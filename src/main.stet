@@ -141,6 +141,7 @@ fn Age.faults(self) -> Wear {
 }
 
 const cut_short = "the file ends before its header says that it should"
+const goes_on = "the file goes on after its header says that it should end"
 
 // With fewer, the cores wait for each other too often. More only take more memory.
 const runs_per_batch = 16
@@ -154,7 +155,7 @@ fn age(input: Path?, out: Path?, faults: Wear, seed: Int) {
   output.save_or_print(out, (edit worn, add) => {
     var ager = Ager(faults, seed, runs: runs_per_batch)
     worn.write(wav.header(tape.sample_count.map(count => ager.faults.worn_size(count))))
-    is_whole = if tape.stored() is some(stored) {
+    is_whole = if tape.stored(limit: tape.sample_count) is some(stored) {
       // A file is read straight to where it's needed.
       for from in 0..stored.sample_count by part_samples {
         ager.feed_until(
@@ -167,13 +168,14 @@ fn age(input: Path?, out: Path?, faults: Wear, seed: Int) {
 
       stored.is_whole
     } else {
-      tape.play(fresh => {
+      tape.play(limit: tape.sample_count, fresh => {
         ager.feed(fresh, sound => worn.write(sound))
         worn.pass_on(add)
       })
     }
 
     if not is_whole { fail Refusal { message: cut_short } }
+    if tape.goes_on() { fail Refusal { message: goes_on } }
     ager.finish(sound => worn.write(sound))
   })
 }
@@ -224,7 +226,7 @@ fn read_in_order(
   add: fn([u8]) fails io.Error,
 ) -> Bool {
   var reader = Reader()
-  is_whole = tape.play(sound => {
+  is_whole = tape.play(limit: none, sound => {
     reader.feed(sound, good => hear(good, edit tally, edit text, (edit held) => held.spill(add)))
     text.flush()
     text.pass_on(add)
@@ -268,7 +270,7 @@ fn give_back_all(edit tape: wav.Source, edit tally: Tally, out: Path?) {
       tally.is_perfect() or last Output.would_replace(_, out) returned false
     }
 
-    is_whole = if tape.stored() is some(stored)
+    is_whole = if tape.stored(limit: none) is some(stored)
         and stored.sample_count > sections.min_size
         and not text.is_held() {
       read_on_cores(stored, edit tally, edit text)

@@ -31,8 +31,13 @@ pub table Problem | message: Str {
   other_format    | "a tape has to be mono 16-bit PCM, at 44,100 samples a second"
 }
 
-// A WAV file whose header has been read.
-pub type Source { input: io.Reader, file: io.File?, pub readonly sample_count: Size? }
+// A WAV file whose header has been read. That may leave both of its measures open.
+pub type Source {
+  input: io.Reader,
+  file: io.File?,
+  pub readonly sample_count: Size?,
+  end: Size?,  // Where the sound or the whole file should end, whichever is later.
+}
 
 // Opens standard input if there's no path.
 pub fn open(path: Path?) -> Source {
@@ -42,6 +47,7 @@ pub fn open(path: Path?) -> Source {
     fail Problem.not_wav
   }
 
+  file_end = 8 + Int(input.buffered().load_le32(4))
   input.skip(12)
   var has_format = false
   loop {
@@ -51,11 +57,14 @@ pub fn open(path: Path?) -> Source {
     input.skip(8)
     if is_data {
       if not has_format { fail Problem.bad_header }
-      return Source {
-        input,
-        file,
-        sample_count: if size == unknown_size { none } else { Int(size) / 2 },
+
+      // A capture that was never finished has a size of 0.
+      if size == unknown_size or size == 0 {
+        return Source { input, file, sample_count: none, end: none }
       }
+
+      end = max(input.position() + Int(size), file_end)
+      return Source { input, file, sample_count: Int(size) / 2, end }
     }
 
     if is_format {
@@ -91,21 +100,24 @@ fn discard(edit input: io.Reader, size: Size) {
   }
 }
 
-// Passes `play` all the samples, as bytes, a piece at a time. Returns false if there were fewer
-// than the header promised.
-pub fn Source.play<E>(edit self, play: fn([u8]) fails E) -> Bool {
-  var left = @sample_count
-  while left != 0 {
+// Passes `play` the samples, as bytes, a piece at a time. With no limit, it plays to the end of the
+// input. Returns false if there were fewer than the header promised.
+pub fn Source.play<E>(edit self, limit: Size?, play: fn([u8]) fails E) -> Bool {
+  var played = 0
+  while played != limit {
     available = @input.fill(2) / 2
-    count = min(available, left else available)
-    if count == 0 { return left is none }
+    count = if limit is some(most) { min(available, most - played) } else { available }
+    if count == 0 { break }
     play(@input.buffered()[..2 * count])
     @input.skip(2 * count)
-    left = left.map(n => n - count)
+    played += count
   }
 
-  true
+  played >= (@sample_count else 0)
 }
+
+// Whether the input goes on past all that its header measures. This passes over the rest of it.
+pub fn Source.goes_on(edit self) -> Bool { @end is some(end) and @input.seek(end + 1) }
 
 // Samples that are in a regular file, and so can be read in any order and by several cores.
 pub type Stored {
@@ -116,16 +128,15 @@ pub type Stored {
 }
 
 // Returns none for a pipe or the like. It's only for a source that hasn't been played.
-pub fn Source.stored(self) -> Stored? {
+pub fn Source.stored(self, limit: Size?) -> Stored? {
   read_file = try @file
   start = @input.position()
   present = max(try @input.size() - start, 0) / 2
-  promised = @sample_count else present
   Stored {
     file: read_file,
     start,
-    sample_count: min(present, promised),
-    is_whole: present >= promised,
+    sample_count: min(present, limit else present),
+    is_whole: present >= (@sample_count else 0),
   }
 }
 

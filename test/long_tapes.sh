@@ -102,7 +102,6 @@ check_with_a_gap() {
   dd if=tape.wav of=block bs=1 skip=$first count=$size status=none
   cat block >> tape.wav
   dd if=/dev/zero of=tape.wav bs=1 seek=$first count=$size conv=notrunc status=none
-  printf '\377\377\377\377' | dd of=tape.wav bs=1 seek=40 conv=notrunc status=none
   echo "With block 1 last:"
   for run in from_cat.1 from_a_file.1 from_a_file.4 from_a_file_to_a_file.4 \
     from_a_file_to_a_named_pipe.4; do
