@@ -90,7 +90,7 @@ Proved:
 - **Sections.** A bookmark has all of the plain reader's state, and joined sections give the plain reader's blocks for the samples that they played, whatever they guessed. That they play the file's own samples, each once and in order, is only tested.
 - **Polarity.** Inverting a tape's samples changes none of the blocks that are read from it. That `age --invert` does just that is only tested.
 - **No panic.** No sound makes the filter, the clock, the framer or the block decoder panic, and the framer always has room. That leaves out the WAV header, the sections and the printing.
-- **Accounting.** The first 99 recordings are numbered by their first good blocks. Each block that's given back is the first good copy of its number in the chosen recording, and the numbers only rise. A number counts as lost only when the tape has ended with no good copy of it. A tape with a block missing, or with none, isn't called perfect. That every good block reaches this count is only tested, as are the printed text and the exit code.
+- **Accounting.** The first 99 recordings are numbered by their first good blocks. Each block that's given back is the first good copy of its number in the chosen recording, and the numbers only rise. A number counts as lost only when the tape has ended with no good copy of it. `read` exits with 0 only if the reading is perfect, which it isn't if a block is missing, if there are none, or if there's another recording and none was chosen. That every good block reaches this count is only tested, as are the printed text and that a perfect reading does exit with 0.
 - **Outputs.** Files are written in only one way, and only after the check that the output isn't the input that the command opens. That the check knows a file through a link or a redirection is only tested.
 - **A better reading.** A reading that isn't perfect gives up on its save, unless its last look at the `-o` file found nothing to replace. That the look is right, and that giving up leaves the file alone, are only tested. The look can't see a file that another program saves in the moment after it.
 - **Memory.** Turning samples into blocks never allocates. Reading the file, starting a section, keeping the blocks after a gap and printing do, so the whole program's memory is only tested.

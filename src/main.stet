@@ -299,6 +299,8 @@ fn report_other_recordings(tally: Tally) {
 
 // Returns the exit code, which is 0 only if nothing was left behind.
 fn read(input: Path?, out: Path?, choice: Choice?) -> u8 {
+  claim if succeeds { result != 0 or last Tally.is_perfect returned true }
+
   refuse_to_overwrite(input, out)
   var tape = wav.open(input), tally = Tally(choice), unsaved: Unsaved? = none
   give_back_all(edit tape, edit tally, out) catch Unsaved(reason) { unsaved = reason }

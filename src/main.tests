@@ -351,6 +351,21 @@ test "a leftover block at the start doesn't put a recording out of reach" with s
   })
 }
 
+test "a whole recording and one block of another exit with 1, unless one was chosen"
+    with scenarios {
+  with_tool(() => {
+    other = recorded(only([1, 2]))
+    write_file("tape", tape_with(recorded(beats)[44..] + block_of(other, 2)))
+    whole = CommandResult {
+      stdout: beats,
+      stderr: "also on this tape: recording 2, saved with 2 patterns\nrecovered 3 of 3, lost 0\n",
+    }
+
+    expect run_command("read tape") == CommandResult { ..whole, exit_code: 1 }
+    expect run_command("read tape --recording 1") == whole
+  })
+}
+
 test "a recording that isn't on the tape saves nothing" with scenarios {
   with_tool(() => {
     _ = recorded(beats)

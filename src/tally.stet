@@ -167,5 +167,10 @@ pub fn Tally.is_perfect(self) -> Bool {
     @recovered > 0 and @last == @recovered and @lost_at_end() is none
   }
 
+  // Nor is one that has a block of another recording, unless the user chose between them.
+  claim if result and @choice is none {
+    every good in @heard { good.recording == @chosen() }
+  }
+
   @chosen()?.count == @recovered and (@choice is not none or @recordings.size == 1)
 }
