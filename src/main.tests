@@ -521,6 +521,25 @@ test "an aged tape has a true header, and reads back" with scenarios {
   })
 }
 
+test "a song outlives a reading of its worn tape, and can be recorded again" with scenarios {
+  with_tool(() => {
+    intro = "pattern Intro\ntempo 100\nswing 50\nkick  X...x...\n"
+    verse = "pattern Verse\ntempo 104\nswing 58\nkick  X..x\nsnare ..X.\n"
+    outro = "pattern Outro\ntempo 96\nswing 50\ncrash X...\n"
+    song = "{intro}\n{verse}\n{outro}"
+    losses = "lost block 2\nrecovered 2 of 3, lost 1\n"
+    write_file("song", song)
+    expect run_command("record song -o tape") == CommandResult {}
+    expect run_command("age tape -o worn --dropouts 60 --seed 8") == CommandResult {}
+    expect run_command("read worn -o song") == CommandResult { exit_code: 1, stderr: losses + kept }
+
+    expect run_command("record song -o again") == CommandResult {}
+    expect run_command("read again --recording 1") == CommandResult { ..perfect, stdout: song }
+    expect run_command("read worn --recording 1")
+      == CommandResult { exit_code: 1, stdout: "{intro}\n{outro}", stderr: losses }
+  })
+}
+
 test "each of age's options reaches the model, and overrides the years" with scenarios {
   with_tool(() => {
     fresh = recorded(beats)
