@@ -3,6 +3,7 @@
 ## Open questions about the spec
 - **How mild is "mildly worn"?** Taken as up to 20 years in the wear model: 5% wow, 20% hiss and 10% stretch together, with no dropouts. There's no error correction, so a dropout costs the block that it lands on.
 - **Is "exactly what was saved" the patterns or the text file?** Taken as the patterns. They come back in one standard layout, and a file in that layout comes back byte for byte.
+- **Should `read` find a WAV that's joined on after an odd number of bytes?** Taken as no, since a well-formed WAV's length is even. If the first was cut in the middle of a sample, or lacks a chunk's padding byte, the second is heard a byte out of step. A worn one is then just noise, and nothing is said about it. The alternative is to look for headers in the sound.
 - **How fixed is "a small fixed amount of memory"?** Taken as buffers whose size doesn't depend on the tape's length. There's a set for each core, up to eight, so a file takes more than a pipe does. The peak varies from run to run with how the cores take turns, so rule 6 is measured to within a quarter of a megabyte.
 
 ## Rules that must always hold

@@ -63,7 +63,7 @@ Together, 40 years are survivable. Those figures are the highest levels at which
 ## How it works
 A tape is mono 16-bit PCM at 44,100 Hz, and carries 2,205 bits a second. Each pattern travels in a 64-byte block with its number, the recording's block count and id, and a CRC-32 (src/block.stet). Every block has its own lead-in, which no data can imitate (src/framing.stet).
 
-The reader filters out hiss and any offset, and times the gaps between zero crossings to a fraction of a sample (src/crossings.stet). A clock locks on to a lead-in whose bits are 15 to 29 samples long, where 20 were recorded, and then corrects its phase and speed at every crossing (src/clock.stet). Lost blocks are worked out from the numbers that the good ones skip (src/tally.stet).
+The reader filters out hiss and any offset, and times the gaps between zero crossings to a fraction of a sample (src/crossings.stet). A clock locks on to a lead-in whose bits are 15 to 29 samples long, where 20 were recorded, and then corrects its phase and speed at every crossing (src/clock.stet). The good blocks are put in order by their numbers, and those that never turn up are the lost ones (src/tally.stet).
 
 ## Speed
 These are for an hour of tape (12,722 patterns, and 318 to 389 MB) in the page cache, on four shared cores of an x86-64 server with AVX-512. `slow/load.sh tmp/main` measures them.
@@ -71,11 +71,11 @@ These are for an hour of tape (12,722 patterns, and 318 to 389 MB) in the page c
 | Command | Time | Memory |
 |-|-|-|
 | `read`, clean or 20 years old | 0.05 s | 4.3 MB |
-| `read`, 45 years old with dropouts | 0.06 s | 4.3 MB |
+| `read`, 45 years old with dropouts | 0.06 s | 5.2 MB |
 | `record` | 0.23 s | 4.6 MB |
 | `age` | 0.3 s | 4.4 MB |
 
-`record` and `age` mostly wait for the disk. A minute or a full tape is read in the same memory as an hour, to within about 0.1 MB. Each core after the first takes about 0.45 MB of that, and `STET_CORES=1` keeps any command to one. A gap adds 65 bytes for each block of the recording, which is 4.3 MB for a full tape. A pipe is read on one core, in about 0.2 s and 2.8 MB.
+`record` and `age` mostly wait for the disk. With its blocks in order, a minute or a full tape is read in the same memory as an hour, to within about 0.1 MB. Each core after the first takes about 0.45 MB of that, and `STET_CORES=1` keeps any command to one. A gap adds 65 bytes for each block of the recording, which is 4.3 MB for a full tape. A pipe is read on one core, in about 0.2 s and 2.8 MB.
 
 Each crossing's meaning depends on the one before, but the clock soon forgets how it started. So it runs in 16 lanes of a vector (src/lanes.stet), and a file is read in sections on up to eight cores (src/sections.stet). Each lane or section starts from a guess, and its result is used only from where its state equals the true one. A bad guess costs time, and changes no answer.
 
@@ -90,7 +90,7 @@ Proved:
 - **Sections.** A bookmark has all of the plain reader's state, and joined sections give the plain reader's blocks for the samples that they played, whatever they guessed. That they play the file's own samples, each once and in order, is only tested.
 - **Polarity.** Inverting a tape's samples changes none of the blocks that are read from it. That `age --invert` does just that is only tested.
 - **No panic.** No sound makes the filter, the clock, the framer or the block decoder panic, and the framer always has room. That leaves out the WAV header, the sections and the printing.
-- **Accounting.** The first 99 recordings are numbered by their first good blocks. Each block that's given back is the first good copy of its number in the chosen recording, and the numbers only rise. A number counts as lost only when the tape has ended with no good copy of it. `read` exits with 0 only if the reading is perfect, which it isn't if a block is missing, if there are none, or if there's another recording and none was chosen. That every good block reaches this count is only tested, as are the printed text and that a perfect reading does exit with 0.
+- **Accounting.** The first 99 recordings are numbered by their first good blocks. Each block that's given back is the first good copy of its number in the chosen recording, and the numbers only rise. A number counts as lost only when the tape has ended with no good copy of it. `read` exits with 0 only if the reading is perfect, which it isn't if a block is missing, if there are none, or if there's another recording and none was chosen. It's only tested that every good block reaches this count, that the count is finished when the tape ends, that the text is right, and that a perfect reading does exit with 0.
 - **Outputs.** Files are written in only one way, and only after the check that the output isn't the input that the command opens. That the check knows a file through a link or a redirection is only tested.
 - **A better reading.** A reading that isn't perfect gives up on its save, unless its last look at the `-o` file found nothing to replace. That the look is right, and that giving up leaves the file alone, are only tested. The look can't see a file that another program saves in the moment after it.
 - **Memory.** Turning samples into blocks never allocates. Reading the file, starting a section, keeping the blocks after a gap and printing do, so the whole program's memory is only tested.
@@ -108,4 +108,6 @@ Only tested:
 - The wear model, the text format and the WAV files are as described here.
 - An hour reads in under 2 seconds, and a full tape in proportion, from a pipe or a file. Neither takes over a quarter of a megabyte more memory than a minute does on one core, plus under half a megabyte for each further core. With its first block moved to the end, a full tape takes under 5 MB more. That test needs Linux and 1.7 GB of temporary files, and fails without them.
 - An output file is replaced whole or not at all, even if the power fails, and never if it's the input, whether by name, by a link or by a redirection.
+- A reading that exits with 1 keeps a file that has anything in it, even if the disk fails, or the file was saved while the tape played.
+- `read` hears all of its input, and `age` refuses what it should, for header sizes that are 0, halved, a byte or two off, or left open.
 - Ctrl-C, SIGTERM and SIGHUP leave no part of a new output file behind.

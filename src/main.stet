@@ -40,7 +40,7 @@ data Age {
 
 data Read {
   out: cli.FileOrDash?,  // save the patterns here instead of printing them
-  recording: Choice?,    // which of the tape's recordings to read, from 1 (the default) to 99
+  recording: Choice?,    // which of the tape's recordings to read, if not the first
 }
 
 data Survey {
