@@ -3,6 +3,7 @@ import ./block { Block }
 import ./pattern { Pattern }
 import ./reader { Reader }
 import ./recorder
+import ./spare
 import ./wear { Ager, Wear }
 
 pub fn some_patterns(count: Size, seed: Int = 1) -> List<Pattern> {
@@ -23,9 +24,9 @@ pub fn sound_of(samples: [i16]) -> List<u8> {
 
 pub fn samples_of(sound: [u8]) -> List<i16> { sound.load_le16s(n => i16.wrap(n)) }
 
-pub fn tape_of(blocks: [Block]) -> List<i16> {
+pub fn tape_of(blocks: [Block], spares: spare.Count = 0) -> List<i16> {
   var tape = List<i16>()
-  recorder.record(blocks.map(good => good.pattern), sound => tape.append(samples_of(sound)))
+  recorder.record(blocks.map(good => good.pattern), spares, sound => tape.append(samples_of(sound)))
   tape
 }
 

@@ -11,6 +11,7 @@ import ./pattern { Pattern }
 import ./reader { Reader }
 import ./recorder
 import ./sections { Joiner, Shelf }
+import ./spare
 import ./survey
 import ./tally { Choice, Gap, Tally }
 import ./wav
@@ -24,7 +25,8 @@ type Command =
   | survey(Survey)  // show how much wear a tape can survive
 
 data Record {
-  out: cli.FileOrDash,  // the WAV file to write
+  out: cli.FileOrDash,      // the WAV file to write
+  spares: spare.Count = 0,  // how many spare blocks follow each group of 16 patterns
 }
 
 data Age {
@@ -49,7 +51,7 @@ data Survey {
 }
 
 Command is cli.Cli
-Record is cli.Cli { out as "-o --out TAPE" }
+Record is cli.Cli { out as "-o --out TAPE", spares as "--spares N" }
 
 Age is cli.Cli {
   out as "-o --out WORN",
@@ -110,7 +112,7 @@ fn read_patterns(take input: io.Reader) -> List<Pattern> {
   parser.finish()
 }
 
-fn record(input: Path?, out: Path?) {
+fn record(input: Path?, out: Path?, spares: spare.Count) {
   refuse_to_overwrite(input, out)
   patterns = read_patterns(io.reader_or_stdin(input)) catch notation.Mistake(e) {
     fail Refusal { message: "line {e.line_number}: {e.problem.message}" }
@@ -121,8 +123,8 @@ fn record(input: Path?, out: Path?) {
   }
 
   output.save_or_print(out, (edit tape, add) => {
-    tape.write(wav.header(recorder.sample_count(count)))
-    recorder.record(patterns, sound => {
+    tape.write(wav.header(recorder.sample_count(count, spares)))
+    recorder.record(patterns, spares, sound => {
       tape.write(sound)
       tape.pass_on(add)
     })
@@ -327,7 +329,7 @@ fn read(input: Path?, out: Path?, choice: Choice?) -> u8 {
 // Returns the exit code.
 fn run(command: Command) -> u8 {
   match command {
-    :record(patterns, options) => record(patterns.path(), options.out.path())
+    :record(patterns, options) => record(patterns.path(), options.out.path(), options.spares)
     :age(tape, options) => age(tape.path(), options.out.path(), options.faults(), options.seed)
     :read(tape, options) => return read(tape.path(), options.out?.path(), options.recording)
     :survey(options) => io.write_stdout(survey.report(options.blocks, options.seed))

@@ -665,3 +665,29 @@ test "whatever fails, a read on several cores leaves the old file or the whole n
     check_all_or_nothing("read tape -o beats")
   })
 }
+
+// This has a group of 16 patterns, and a group of 2.
+const song_bytes: [u8] = embed "../examples/song.txt"
+
+fn song_text() -> Text { song_bytes.utf8() else panic("it's ASCII") }
+
+fn with_spares(patterns: Str, spares: Int) -> List<u8> {
+  expect run_command("record - -o tape --spares {spares}", input: patterns) == CommandResult {}
+  bytes_of("tape")
+}
+
+test "each spare makes a tape a block longer, and none leave it as it was" with scenarios {
+  with_tool(() => {
+    tape = with_spares(song_text(), 2)
+    expect tape.size == 566_804 and tape.load_le32(40) == tape.size - 44
+    expect with_spares(song_text(), 0) == recorded(song_text())
+  })
+}
+
+test "record refuses a number of spares that isn't 0 to 8" with scenarios {
+  with_tool(() => {
+    result = run_command("record beats -o tape --spares={each("9", "-1", "two")}")
+    expect result.exit_code == 2 and result.stdout == "" and result.stderr.contains("--spares")
+    expect read_file_bytes("tape") is none
+  })
+}

@@ -3,7 +3,9 @@
 // up.
 import ./block { Block, Frame }
 import ./framing
+import ./parity { group_size }
 import ./pattern { Pattern }
+import ./spare { Spare }
 import ./wav
 
 pub const samples_per_bit = 20
@@ -16,8 +18,8 @@ pub const level = 8192
 // A tape begins and ends with this much silence.
 pub const leader_samples = wav.sample_rate / 10
 
-pub fn sample_count(blocks: block.Number) -> Size {
-  blocks * samples_per_block + 2 * leader_samples
+pub fn sample_count(blocks: block.Number, spares: spare.Count = 0) -> Size {
+  (blocks + spares * spare.group_count(blocks)) * samples_per_block + 2 * leader_samples
 }
 
 // The sound of a zero and a one that start high, and then of those that start low. Each is padded
@@ -70,7 +72,7 @@ spec fn has_bits(sound: [u8], frame: Frame, count: Int, first_is_high: Bool) -> 
 }
 
 // Passes the whole tape to `emit`, as a WAV file has it, a block at a time.
-pub fn record<E>(patterns: [Pattern], emit: fn([u8]) fails E) {
+pub fn record<E>(patterns: [Pattern], spares: spare.Count, emit: fn([u8]) fails E) {
   require 1 <= patterns.size <= block.max_count
 
   // Each pattern is recorded once, in order, with its number from 1 and the count of them all.
@@ -90,6 +92,12 @@ pub fn record<E>(patterns: [Pattern], emit: fn([u8]) fails E) {
   var room = [u8(0); block_bytes + shape_size], signal = Signal {}
   for i, saved in patterns {
     signal.record_block(Block { recording, number: i + 1, pattern: saved }, edit room, emit)
+    if (i + 1) % group_size == 0 or i + 1 == patterns.size {
+      for index in 0..spares {
+        made = spare.made_for(patterns, recording, i / group_size, index)
+        signal.record_spare(made, edit room, emit)
+      }
+    }
   }
 
   emit(leader)
@@ -113,6 +121,13 @@ fn Signal.record_block<E>(edit self, saved: Block, edit room: [u8], emit: fn([u8
   claim @is_high() == starts_high(block.encode(saved), framing.bits_per_block, (old self).is_high())
 
   @write_frame(block.encode(saved), edit room)
+  pass_on(room[..block_bytes], emit)
+}
+
+fn Signal.record_spare<E>(edit self, made: Spare, edit room: [u8], emit: fn([u8]) fails E) {
+  require room.size >= block_bytes + shape_size
+
+  @write_frame(spare.encode(made), edit room)
   pass_on(room[..block_bytes], emit)
 }
 

@@ -16,10 +16,18 @@ test "the signal flips at every bit boundary, in the middle of each one, and now
 }
 
 test "matches a plain version, with the signal carried from one block to the next" {
-  blocks = some_blocks(21)
+  (blocks, spares) = (some_blocks(each(16, 21)), each(0, 1, 8))
+  patterns = blocks.map(saved => saved.pattern)
+  var frames = List<Frame>()
+  for group, members in blocks.chunks(16).list() {
+    frames += members.map(saved => block.encode(saved))
+    for index in 0..spares {
+      frames.push(spare.encode(spare.made_for(patterns, blocks[0].recording, group, index)))
+    }
+  }
+
   var expected = List.filled(leader_samples, i16(0)), signal = i16(-level)
-  for saved in blocks {
-    frame = block.encode(saved)
+  for frame in frames {
     for position in 0..framing.bits_per_block {
       signal = -signal
       expected.grow_by(half_bit, signal)
@@ -29,11 +37,11 @@ test "matches a plain version, with the signal carried from one block to the nex
   }
 
   expected.grow_by(leader_samples, 0)
-  expect tape_of(blocks) == expected
+  expect tape_of(blocks, spares) == expected and sample_count(blocks.size, spares) == expected.size
 }
 
 test "samples are little-endian" {
   var sound = List<u8>()
-  record([some_blocks(1)[0].pattern], piece => sound.extend(piece))
+  record([some_blocks(1)[0].pattern], 0, piece => sound.extend(piece))
   expect sound[2 * (leader_samples + 19)..][..4] == [0x00, 0x20, 0x00, 0xe0]
 }

@@ -35,7 +35,7 @@ data Outcome { recovered: Int = 0, wrong: Int = 0 }
 // Records, ages and reads the tape in one stream, so that it's never held in memory.
 fn trial(saved: [Block], faults: Wear, seed: Int) -> Outcome {
   var ager = Ager(faults, seed), reader = Reader(), outcome = Outcome {}
-  recorder.record(saved.map(good => good.pattern), fresh => {
+  recorder.record(saved.map(good => good.pattern), 0, fresh => {
     ager.feed(fresh, worn => reader.feed(worn, good => outcome.count(good, saved)))
   })
 
