@@ -1,5 +1,6 @@
 import random
 import ./block { Block }
+import ./packet { Packet }
 import ./pattern { Pattern }
 import ./reader { Reader }
 import ./recorder
@@ -30,11 +31,20 @@ pub fn tape_of(blocks: [Block], spares: spare.Count = 0) -> List<i16> {
   tape
 }
 
+pub fn packets_on(tape: [i16], piece_size: Size = 10_000) -> List<Packet> {
+  var reader = Reader(), packets = List<Packet>()
+  for piece in tape.chunks(piece_size) { reader.feed(sound_of(piece), good => packets.push(good)) }
+  reader.flush(good => packets.push(good))
+  packets
+}
+
+pub fn block_in(found: Packet) -> Block {
+  :block(good) = found else panic("no spare was recorded")
+  good
+}
+
 pub fn blocks_on(tape: [i16], piece_size: Size = 10_000) -> List<Block> {
-  var reader = Reader(), blocks = List<Block>()
-  for piece in tape.chunks(piece_size) { reader.feed(sound_of(piece), good => blocks.push(good)) }
-  reader.flush(good => blocks.push(good))
-  blocks
+  packets_on(tape, piece_size).map(block_in)
 }
 
 pub fn worn(

@@ -4,9 +4,10 @@ import cores
 import file_changes
 import io
 import system
-import ./block { Block }
+import ./block
 import ./notation
 import ./output { Output }
+import ./packet { Packet }
 import ./pattern { Pattern }
 import ./reader { Reader }
 import ./recorder
@@ -215,7 +216,7 @@ fn give_back(edit tally: Tally, edit text: Output, spill: fn(edit Output) fails 
   }
 }
 
-fn hear(good: Block, edit tally: Tally, edit text: Output, spill: fn(edit Output) fails io.Error) {
+fn hear(good: Packet, edit tally: Tally, edit text: Output, spill: fn(edit Output) fails io.Error) {
   tally.admit(good)
   give_back(edit tally, edit text, spill)
 }

@@ -691,3 +691,18 @@ test "record refuses a number of spares that isn't 0 to 8" with scenarios {
     expect read_file_bytes("tape") is none
   })
 }
+
+test "a spare alone shows that its recording was there, and saves nothing" with scenarios {
+  with_tool(() => {
+    lone = copy block_of(with_spares(beats, 1), 4)
+    expect run_command("read - -o {each("beats", "new")}", input: tape_with(lone))
+      == CommandResult { exit_code: 1, stderr: "lost blocks 1 to 3\nrecovered 0 of 3, lost 3\n" }
+    expect read_file("beats") == beats and read_file("new") is none
+
+    expect run_command("read - --recording 2", input: tape_with(lone + recorded(only([1]))[44..]))
+      == CommandResult {
+        stdout: only([1]),
+        stderr: "also on this tape: recording 1, saved with 3 patterns\nrecovered 1 of 1, lost 0\n",
+      }
+  })
+}

@@ -1,14 +1,16 @@
 // Reads a tape: samples to crossings, crossings to bits, bits to frames, and frames to blocks.
+// Here a spare counts as a block too.
 //
 // The clock is quickest on many crossings at once, so they're collected in rounds of a few seconds.
 must only panic explicitly
 
 part proofs/reader
 
-import ./block { Block, Frame }
+import ./block { Frame }
 import ./clock { BitClock, Lanes }
 import ./crossings { Detector, Gap, batch_size, samples_in }
 import ./framing { Deframer }
+import ./packet { Packet }
 
 const max_crossings = clock.round_size + crossings.room_for_gaps
 
@@ -26,14 +28,14 @@ spec fn bits_from(state: State, samples: [i16]) -> [Bool] {
   state.rest + clock.bits_from(state.clock, crossings.gaps_from(state.sound, samples))
 }
 
-// A frame counts only if `block.decode` accepts it.
-spec fn good_blocks(bits: [Bool]) -> [Block] { framing.frames_in(bits).flat_map(accepted) }
+// A frame counts only if `packet.decode` accepts it.
+spec fn good_blocks(bits: [Bool]) -> [Packet] { framing.frames_in(bits).flat_map(accepted) }
 
-spec fn accepted(frame: Frame) -> [Block] {
-  if block.decode(frame) is some(good) { [good] } else { [] }
+spec fn accepted(frame: Frame) -> [Packet] {
+  if packet.decode(frame) is some(good) { [good] } else { [] }
 }
 
-pub spec fn blocks_from(state: State, samples: [i16]) -> [Block] {
+pub spec fn blocks_from(state: State, samples: [i16]) -> [Packet] {
   good_blocks(bits_from(state, samples))
 }
 
@@ -46,7 +48,7 @@ pub spec fn state_after(state: State, samples: [i16]) -> State {
 }
 
 // Where a reader started, the samples that it has taken since, and the blocks that it has given.
-pub spec data History { start: State, heard: List<i16>, given: List<Block> }
+pub spec data History { start: State, heard: List<i16>, given: List<Packet> }
 
 pub type Reader {
   gaps: [Gap; max_crossings] = [0; max_crossings],  // The round's.
@@ -89,7 +91,7 @@ pub inline fn Reader.new() -> Reader {
 }
 
 // Takes the tape's next samples, and passes `found` good blocks. The latest wait for a `flush`.
-pub fn Reader.feed<E>(edit self, sound: [u8], found: fn(Block) fails E) {
+pub fn Reader.feed<E>(edit self, sound: [u8], found: fn(Packet) fails E) {
   claim @history.start == (old @history).start
   claim if succeeds { @history.heard == (old @history).heard + samples_in(sound) }
 
@@ -105,7 +107,7 @@ pub fn Reader.feed<E>(edit self, sound: [u8], found: fn(Block) fails E) {
 }
 
 // Passes `found` the rest of the good blocks in the samples so far.
-pub fn Reader.flush<E>(edit self, found: fn(Block) fails E) {
+pub fn Reader.flush<E>(edit self, found: fn(Packet) fails E) {
   claim @history.start == (old @history).start and @history.heard == (old @history).heard
   claim if succeeds {
     @is_empty() and @history.given == blocks_from(@history.start, @history.heard)
@@ -123,7 +125,7 @@ pub fn Reader.flush<E>(edit self, found: fn(Block) fails E) {
 }
 
 // A claim can name this function's calls, as it can't a closure's.
-fn hand_over<E>(good: Block, found: fn(Block) fails E) { found(good) }
+fn hand_over<E>(good: Packet, found: fn(Packet) fails E) { found(good) }
 
 // Whether its blocks have to be taken before it can take more samples.
 pub fn Reader.is_full(self) -> Bool {
@@ -186,7 +188,7 @@ pub fn Reader.add_batch(edit self, batch: [u8]) {
 }
 
 // Returns the next good block in the samples so far.
-pub fn Reader.next_block(edit self) -> Block? {
+pub fn Reader.next_block(edit self) -> Packet? {
   claim never allocates
   claim never panics
   claim terminates
@@ -208,7 +210,7 @@ pub fn Reader.next_block(edit self) -> Block? {
     proof framing.rest_is_idle(pending)
     frame = try @deframer.next()
     prove good_blocks(pending) == accepted(frame) + good_blocks(@deframer.pending())
-    if block.decode(frame) is some(good) {
+    if packet.decode(frame) is some(good) {
       @history = proof_only(History { ..@history, given: @history.given + [good] })
       return good
     }

@@ -1,6 +1,7 @@
 import random
 import ./helpers { blocks_on, some_blocks, tape_of, worn }
 import ./recorder { leader_samples, samples_per_block }
+import ./spare
 import ./wear { Wear }
 
 fn start_of(number: Int) -> Int { leader_samples + (number - 1) * samples_per_block }
@@ -135,4 +136,12 @@ test "the most crossings that a round can have leave room for their bits" {
   busy = List.filled_by(60_000, i => i16((i % 320 - 160).abs() * (i % 2 * 400 - 200)))
   saved = some_blocks(2)
   expect blocks_on(busy + tape_of(saved)) == saved
+}
+
+test "a mildly worn tape gives its spares too, each in its place" (seed: u32) {
+  saved = some_blocks(2, seed)
+  patterns = saved.map(good => good.pattern)
+  spares = [0, 1].map(i => Packet.spare(spare.made_for(patterns, saved[0].recording, 0, i)))
+  tape = worn(tape_of(saved, spares: 2), wear.after_years(20.0), seed)
+  expect helpers.packets_on(tape) == saved.map(good => Packet.block(good)) + spares
 }

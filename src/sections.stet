@@ -3,8 +3,8 @@
 // The tape is cut into sections. Each gets a new reader, which warms up on the end of the section
 // before. That nearly always leaves it just as the true reader would be, and if it doesn't, the
 // section is read again.
-import ./block { Block }
 import ./crossings { batch_size }
+import ./packet { Packet }
 import ./reader { Bookmark, History, Reader, blank, blocks_from, state_after }
 import ./recorder
 
@@ -49,7 +49,7 @@ fn Player.next_block<E>(
   edit self,
   edit reader: Reader,
   load: fn(Size, edit [u8]) fails E,
-) -> Block? {
+) -> Packet? {
   spec was = old reader.history
   claim reader.history.start == was.start and @left.to == old @left.to
   claim reader.history.heard.size - was.heard.size == @left.from - old @left.from
@@ -87,7 +87,7 @@ fn Player.next_block<E>(
 pub type Reading {
   section: Section,
   before: Bookmark,
-  blocks: [Block?; max_blocks],
+  blocks: [Packet?; max_blocks],
   count: Size,  // This includes any blocks that there was no room for.
   after: Bookmark,
   heard: ProofOnly<List<i16>>,
@@ -97,7 +97,7 @@ pub type Reading {
   claim @after.state() == state_after(@before.state(), @heard)
   claim are_kept(blocks_from(@before.state(), @heard), @blocks, @count)
 
-spec fn are_kept(found: [Block], slots: [Block?; max_blocks], count: Int) -> Bool {
+spec fn are_kept(found: [Packet], slots: [Packet?; max_blocks], count: Int) -> Bool {
   count == found.size and every at in 0..min(count, max_blocks) { slots[at] == found[at] }
 }
 
@@ -111,7 +111,7 @@ pub fn read_ahead<E>(section: Section, load: fn(Size, edit [u8]) fails E) -> Rea
   before = reader.bookmark()
   reader.resume(before)
   player.seek(section)
-  var blocks: [Block?; max_blocks] = [none; max_blocks], count = 0
+  var blocks: [Packet?; max_blocks] = [none; max_blocks], count = 0
   while player.next_block(edit reader.value, load) is some(good) {
     invariant reader.history.start == before.state()
       and are_kept(reader.history.given, blocks, count)
@@ -170,7 +170,7 @@ pub fn Joiner.join<E>(
   edit self,
   ahead: Reading,
   load: fn(Size, edit [u8]) fails E,
-  found: fn(Block) fails E,
+  found: fn(Packet) fails E,
 ) {
   require ahead.section.from == @position
   claim if succeeds { @position == ahead.section.to }
@@ -207,7 +207,7 @@ fn read_again<E>(
   before: Bookmark,
   edit part: ProofOnly<History>,
   load: fn(Size, edit [u8]) fails E,
-  found: fn(Block) fails E,
+  found: fn(Packet) fails E,
 ) -> Bookmark {
   proved require part.given == []
   claim if succeeds {
@@ -230,7 +230,7 @@ fn read_again<E>(
 }
 
 // This is the only call of `found`, so a history's `given` is just what it was passed.
-fn give<E>(good: Block, edit history: ProofOnly<History>, found: fn(Block) fails E) {
+fn give<E>(good: Packet, edit history: ProofOnly<History>, found: fn(Packet) fails E) {
   found(good)
   history = proof_only(History { ..history, given: history.given + [good] })
 }

@@ -1,6 +1,7 @@
 import cores
 import random
-import ./helpers { blocks_on, some_blocks, sound_of, tape_of, worn }
+import ./block { Block }
+import ./helpers { block_in, blocks_on, some_blocks, sound_of, tape_of, worn }
 import ./wear { Wear }
 
 // Returns the blocks, and how many sections had to be read again.
@@ -14,7 +15,7 @@ fn read_in_sections(tape: [i16], size: Size) -> (List<Block>, Int) {
     joiner.join(
       ahead,
       (at, edit piece) => piece.copy_from(sound[2 * at..][..piece.size]),
-      good => blocks.push(good),
+      good => blocks.push(block_in(good)),
     )
   }
 
@@ -53,11 +54,11 @@ test "a reader that resumes from a bookmark reads on as the first would have" (a
   saved = some_blocks(5, seed)
   sound = sound_of(worn(tape_of(saved), wear.after_years(20.0), seed))
   var first = Reader(), second = Reader(), blocks = List<Block>()
-  first.feed(sound[..2 * Int(at)], good => blocks.push(good))
-  first.flush(good => blocks.push(good))
+  first.feed(sound[..2 * Int(at)], good => blocks.push(block_in(good)))
+  first.flush(good => blocks.push(block_in(good)))
   second.resume(first.bookmark())
-  second.feed(sound[2 * Int(at)..], good => blocks.push(good))
-  second.flush(good => blocks.push(good))
+  second.feed(sound[2 * Int(at)..], good => blocks.push(block_in(good)))
+  second.flush(good => blocks.push(block_in(good)))
   expect blocks == saved
 }
 
@@ -75,10 +76,10 @@ test "a reader that resumes keeps nothing of what it heard before" (at: u16, see
   var from = 2 * Int(at)
   for size in [2, 20, 700, 5000, sound.size] {
     stretch = sound[from..].first_items(size)
-    first.feed(stretch, good => expected.push(good))
-    first.flush(good => expected.push(good))
-    second.feed(stretch, good => blocks.push(good))
-    second.flush(good => blocks.push(good))
+    first.feed(stretch, good => expected.push(block_in(good)))
+    first.flush(good => expected.push(block_in(good)))
+    second.feed(stretch, good => blocks.push(block_in(good)))
+    second.flush(good => blocks.push(block_in(good)))
     expect blocks == expected and second.bookmark() == first.bookmark()
     from += stretch.size
   }
@@ -111,7 +112,7 @@ test "a wrong guess isn't taken for a right one, however close it is" {
         piece.copy_from(sound[2 * at..][..piece.size])
         loads += 1
       },
-      good => blocks.push(good),
+      good => blocks.push(block_in(good)),
     )
   }
 

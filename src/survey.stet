@@ -2,6 +2,7 @@
 import parallel
 import random
 import ./block { Block }
+import ./packet { Packet }
 import ./pattern
 import ./reader { Reader }
 import ./recorder
@@ -44,7 +45,8 @@ fn trial(saved: [Block], faults: Wear, seed: Int) -> Outcome {
   outcome
 }
 
-fn Outcome.count(edit self, found: Block, saved: [Block]) {
+fn Outcome.count(edit self, heard: Packet, saved: [Block]) {
+  :block(found) = heard else return
   if saved.get(found.number - 1) == found { @recovered += 1 } else { @wrong += 1 }
 }
 

@@ -10,7 +10,7 @@ test "a trial counts what the reader finds on the same worn tape" {
 
 test "a block that wasn't saved counts as wrong" {
   var outcome = Outcome {}
-  for found in some_blocks(3, seed: 2) { outcome.count(found, some_blocks(2, seed: 1)) }
+  for found in some_blocks(3, seed: 2) { outcome.count(:block(found), some_blocks(2, seed: 1)) }
   expect outcome == Outcome { wrong: 3 }
 }
 

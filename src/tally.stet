@@ -5,10 +5,11 @@
 must only panic explicitly
 
 import ./block { Block, Frame, Number, Recording }
+import ./packet { Packet }
 
 const max_recordings = 99
 
-// Recordings are numbered by where their first good blocks lie.
+// Recordings are numbered by where their first good blocks or spares lie.
 pub type Choice = Int where 1 <= it <= max_recordings
 
 // A run of blocks that were lost, including both ends.
@@ -27,7 +28,7 @@ pub type Tally {
   // There are no slots until a block comes early, and then there's one for each number. A full
   // tape's frames take 4.3 MB, where its patterns would take over 5.
   early: List<Frame?> = [],
-  heard: ProofOnly<List<Block>> = proof_only([]),  // Every block that it has admitted.
+  heard: ProofOnly<List<Packet>> = proof_only([]),  // All that it has admitted.
 }
   claim @recordings == recordings_in(@heard).first_items(max_recordings)
   claim @recovered <= @last <= (@chosen()?.count else 0)
@@ -41,23 +42,27 @@ pub type Tally {
     }
   }
 
-spec fn recordings_in(heard: [Block]) -> [Recording] {
-  claim every good in heard { result.has(good.recording) }
+spec fn recordings_in(heard: [Packet]) -> [Recording] {
+  claim every good in heard { result.has(good.recording()) }
 
   latest = heard.last() else return []
   earlier = recordings_in(heard[..heard.size - 1])
-  if earlier.has(latest.recording) { earlier } else { earlier + [latest.recording] }
+  if earlier.has(latest.recording()) { earlier } else { earlier + [latest.recording()] }
 }
 
-spec fn first_copy(heard: [Block], recording: Recording, number: Int) -> Block? {
+spec fn first_copy(heard: [Packet], recording: Recording, number: Int) -> Block? {
   claim if result is some(good) { good.recording == recording and good.number == number }
-  claim (result is none)
-    == every good in heard { good.recording != recording or good.number != number }
+  claim (result is none) == every one in heard {
+    not (one is :block(good) and good.recording == recording and good.number == number)
+  }
 
   latest = heard.last() else return none
   earlier = first_copy(heard[..heard.size - 1], recording, number)
-  if earlier is none and latest.recording == recording and latest.number == number {
-    latest
+  if earlier is none
+      and latest is :block(good)
+      and good.recording == recording
+      and good.number == number {
+    good
   } else {
     earlier
   }
@@ -90,17 +95,18 @@ spec fn is_all_between(gap: Gap?, after: Int, before: Int) -> Bool {
   }
 }
 
-// Takes the tape's next good block.
-pub fn Tally.admit(edit self, good: Block) {
+// Takes the tape's next good block or spare.
+pub fn Tally.admit(edit self, found: Packet) {
   require not @has_ended
-  claim @heard == old @heard + [good] and @last == old @last and not @has_ended
+  claim @heard == old @heard + [found] and @last == old @last and not @has_ended
 
   wanted = @wanted()
-  @heard = proof_only(@heard + [good])
-  if @recordings.size < max_recordings and not @recordings.has(good.recording) {
-    @recordings.push(good.recording)
+  @heard = proof_only(@heard + [found])
+  if @recordings.size < max_recordings and not @recordings.has(found.recording()) {
+    @recordings.push(found.recording())
   }
 
+  :block(good) = found else return
   if good.recording != @recordings.get(wanted - 1) { return }
   if good.number <= @last or kept(@due, @early, good.number) is not none { return }
   if good.number == @last + 1 {
@@ -169,7 +175,7 @@ pub fn Tally.is_perfect(self) -> Bool {
 
   // Nor is one that has a block of another recording, unless the user chose between them.
   claim if result and @choice is none {
-    every good in @heard { good.recording == @chosen() }
+    every good in @heard { good.recording() == @chosen() }
   }
 
   @chosen()?.count == @recovered and (@choice is not none or @recordings.size == 1)

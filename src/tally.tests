@@ -4,7 +4,7 @@ type Index = Int where 0 <= it < 6
 
 // Returns what the tally gives once it has admitted these blocks.
 fn Tally.turns_after(edit self, arrivals: [Block]) -> List<Turn> {
-  for arrival in arrivals { @admit(arrival) }
+  for arrival in arrivals { @admit(:block(arrival)) }
   var turns = List<Turn>()
   while @next() is some(turn) { turns.push(turn) }
   turns
