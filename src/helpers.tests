@@ -59,3 +59,17 @@ pub fn worn(
   ager.finish(more => sound.extend(more))
   samples_of(sound)
 }
+
+// All that a tape of these blocks has, in order.
+pub fn packets_of(blocks: [Block], spares: spare.Count) -> List<Packet> {
+  patterns = blocks.map(good => good.pattern)
+  var packets = List<Packet>()
+  for group, members in blocks.chunks(16).list() {
+    packets += members.map(good => Packet.block(good))
+    for index in 0..spares {
+      packets.push(:spare(spare.made_for(patterns, blocks[0].recording, group, index)))
+    }
+  }
+
+  packets
+}

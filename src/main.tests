@@ -706,3 +706,20 @@ test "a spare alone shows that its recording was there, and saves nothing" with 
       }
   })
 }
+
+test "from a pipe, the patterns after a gap wait only until it can be rebuilt" with scenarios {
+  with_tool(() => {
+    tape = with_spares(beats, 1)
+    silence = List.filled(2 * 13 * wav.sample_rate, u8(0))
+    command = start_command("read -")
+    command.type_bytes(wav.header(none) + block_of(tape, 1) + block_of(tape, 3) + silence)
+    expect becomes_true(1s, () => command.stdout() == only([1]))
+
+    command.type_bytes(block_of(tape, 4) + silence)
+    expect becomes_true(1s, () => command.stdout() == beats)
+    expect command.stderr() == ""
+
+    command.close_input()
+    expect command.wait_for_exit(1s) == 0
+  })
+}

@@ -1,11 +1,16 @@
 // Accounts for every block of the chosen recording, as good blocks turn up in any order.
 //
 // Nothing in a damaged block can be trusted, not even its number. So the lost blocks are those that
-// have had no good copy when the tape ends. Until then, the blocks after a gap wait.
+// have had no good copy when the tape ends, and haven't been rebuilt. Until then, the blocks after
+// a gap wait.
 must only panic explicitly
 
-import ./block { Block, Frame, Number, Recording }
+import ./block { Block, Number, Recording }
 import ./packet { Packet }
+import ./parity { group_size }
+import ./pattern { Pattern }
+import ./rebuilder { Rebuilder }
+import ./spare { max_groups }
 
 const max_recordings = 99
 
@@ -24,21 +29,23 @@ pub type Tally {
   pub readonly last: Size = 0,  // The number of the last block given back.
   pub readonly recovered: Size = 0,
   pub readonly has_ended: Bool = false,
-  due: Block? = none,  // A block that came in its turn waits here, so that it needs no slot.
-  // There are no slots until a block comes early, and then there's one for each number. A full
-  // tape's frames take 4.3 MB, where its patterns would take over 5.
-  early: List<Frame?> = [],
+  // For each group, a bit for each place that has had a good copy.
+  seen: [u32; max_groups] = [0; max_groups],
+  current: Rebuilder = Rebuilder(),  // For the group of the next block to give back.
+  // There are none of these until something comes for a later group, and then there's one for each
+  // group. A full tape's take 3.5 MB.
+  early: List<Rebuilder> = [],
   heard: ProofOnly<List<Packet>> = proof_only([]),  // All that it has admitted.
 }
   claim @recordings == recordings_in(@heard).first_items(max_recordings)
   claim @recovered <= @last <= (@chosen()?.count else 0)
-  claim @early.size == 0 or @early.size == @chosen()?.count
-  claim (@due?.number else 0) <= @last + 1 and (@due is none or @chosen() is not none)
+  claim @early.size == 0
+    or (@chosen() is some(known) and @early.size == spare.group_count(known.count))
   // Until the tape ends, nothing is given up for lost, and every first copy that's to come is kept.
   claim @has_ended or @recovered == @last
   claim if @chosen() is some(known) {
     every number in @last + 1..known.count + 1 {
-      kept(@due, @early, number) == first_copy(@heard, known, number)
+      if first_copy(@heard, known, number) is some(good) { @kept(number) == good.pattern }
     }
   }
 
@@ -79,11 +86,14 @@ pub fn Tally.wanted(self) -> Choice { @choice else 1 }
 // Returns none until one of its blocks has turned up.
 pub fn Tally.chosen(self) -> Recording? { @recordings.get(@wanted() - 1) }
 
-// Returns the block with this number, if it's waiting to be given back.
-fn kept(due: Block?, early: [Frame?], number: Number) -> Block? {
-  if due?.number == number { return due }
-  slot = try early.get(number - 1)
-  block.decode(try slot)
+// Returns the pattern with this number, if it's waiting to be given back.
+fn Tally.kept(self, number: Number) -> Pattern? {
+  (group, at) = (spare.group_of(number), spare.position_of(number))
+  if group == @last / group_size {
+    @current.pattern_at(at)
+  } else {
+    @early.get(group)?.pattern_at(at)
+  }
 }
 
 // Whether the gap has just the numbers that are above `after` and below `before`.
@@ -106,14 +116,14 @@ pub fn Tally.admit(edit self, found: Packet) {
     @recordings.push(found.recording())
   }
 
-  :block(good) = found else return
-  if good.recording != @recordings.get(wanted - 1) { return }
-  if good.number <= @last or kept(@due, @early, good.number) is not none { return }
-  if good.number == @last + 1 {
-    @due = good
-  } else {
-    @early.grow_to(good.recording.count, none)
-    @early[good.number - 1] = block.encode(good)
+  (group, bit) = (found.group(), u32(1) << found.place())
+  if found.recording() != @recordings.get(wanted - 1) or @seen[group] & bit != 0 { return }
+  @seen[group] |= bit
+  if group == @last / group_size {
+    @current.add(found)
+  } else if group > @last / group_size {
+    @early.grow_to(spare.group_count(found.recording().count), Rebuilder())
+    @early[group].add(found)
   }
 }
 
@@ -124,7 +134,9 @@ pub fn Tally.end(edit self) { @has_ended = true }
 pub fn Tally.next(edit self) -> Turn? {
   claim @heard == old @heard and @has_ended == old @has_ended
   claim if result is some(Turn { lost_before, good }) {
-    good == @copy_of(@last)
+    (good == @copy_of(@last) or @copy_of(@last) is none)
+      and good.recording == @chosen()
+      and good.number == @last
       and is_all_between(lost_before, old @last, @last)
       and (@has_ended or lost_before is none)
       and @recovered == old @recovered + 1
@@ -138,18 +150,22 @@ pub fn Tally.next(edit self) -> Turn? {
     every number in @last + 1..block.max_count + 1 { @copy_of(number) is none }
   }
 
-  count = try @chosen()?.count
-  for number in @last + 1..count + 1 {
-    if kept(@due, @early, number) is some(good) {
+  recording = try @chosen()
+  for number in @last + 1..recording.count + 1 {
+    if @kept(number) is some(saved) {
       lost_before = if number > @last + 1 {
         Gap { first: @last + 1, last: number - 1 }
       } else {
         none
       }
 
+      if number / group_size != @last / group_size {
+        @current = @early.get(number / group_size) else Rebuilder()
+      }
+
       @last = number
       @recovered += 1
-      return Turn { lost_before, good }
+      return Turn { lost_before, good: Block { recording, number, pattern: saved } }
     }
 
     if not @has_ended { break }

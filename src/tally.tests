@@ -1,10 +1,15 @@
-import ./helpers { some_blocks }
+import random
+import ./helpers { packets_of, some_blocks }
 
 type Index = Int where 0 <= it < 6
 
 // Returns what the tally gives once it has admitted these blocks.
 fn Tally.turns_after(edit self, arrivals: [Block]) -> List<Turn> {
-  for arrival in arrivals { @admit(:block(arrival)) }
+  @turns_after_packets(arrivals.map(arrival => Packet.block(arrival)))
+}
+
+fn Tally.turns_after_packets(edit self, arrivals: [Packet]) -> List<Turn> {
+  for arrival in arrivals { @admit(arrival) }
   var turns = List<Turn>()
   while @next() is some(turn) { turns.push(turn) }
   turns
@@ -70,4 +75,98 @@ test "the first 99 recordings are numbered, and a later one is never mixed in" {
   expect tally.turns_after(singles + singles.reversed())
     == [Turn { lost_before: none, good: singles[choice - 1] }]
   expect tally.recordings == singles[..99].map(good => good.recording) and tally.is_perfect()
+}
+
+// Returns all the blocks that a reading of these gives back.
+fn blocks_given(arrivals: [Packet]) -> List<Block> {
+  var tally = Tally(none), turns = List<Turn>()
+  for arrival in arrivals { turns += tally.turns_after_packets([arrival]) }
+  tally.end()
+  (turns + tally.turns_after([])).map(turn => turn.good)
+}
+
+test "whichever are damaged, as many spares make up for them, and one fewer cost nothing" {
+  (count, spares) = each((1, 8), (3, 8), (5, 4), (16, 2))
+  saved = some_blocks(count)
+  tape = packets_of(saved, spares)
+  for damaged in 0..1 << tape.size {
+    if u32(damaged).count_ones() > spares + 1 { continue }
+    var good = List<Packet>()
+    for at, found in tape {
+      if (damaged >> at) & 1 == 0 { good.push(found) }
+    }
+
+    expect blocks_given(good) == saved.filter(one => good.size >= count or good.has(:block(one)))
+  }
+}
+
+// The blocks that have to come back from a tape that has had these, by the ticket's rule.
+fn model_blocks(saved: [Block], arrivals: [Packet]) -> List<Block> {
+  saved.chunks(16).list().flat_map(members => {
+    blocks = members.filter(good => arrivals.has(:block(good)))
+    spares = arrivals.filter_map(found => match found {
+      :spare(good)
+        if good.recording == saved[0].recording and 16 * good.group + 1 == members[0].number =>
+          some(good.index)
+      else => none
+    })
+
+    if blocks.size + Set.of(spares).size >= members.size { copy members } else { blocks }
+  })
+}
+
+type Count = Int where 1 <= it <= 50
+
+// Two copies of a recording, each with its own number of spares, and a recording of as many other
+// patterns. Some of it is damaged, and some is out of place. It starts with one of the first two.
+fn spliced(saved: [Block], spares: (spare.Count, spare.Count), seed: Int) -> List<Packet> {
+  var rng = random.new(seed)
+  ours = packets_of(saved, spares.0) + packets_of(saved, spares.1)
+  percent = rng.between(10, 90)
+  var tape =
+    (ours + packets_of(some_blocks(saved.size, seed + 1), 8)).filter(_ => rng.below(100) < percent)
+  for _ in 0..rng.below(3) * rng.below(tape.size + 1) {
+    tape.swap(rng.below(tape.size), rng.below(tape.size))
+  }
+
+  [ours[rng.below(ours.size)]] + tape
+}
+
+test "however spares are spliced, each block comes back as soon as the rule allows" (
+  count: Count,
+  spares: (spare.Count, spare.Count),
+  seed: u32,
+) {
+  set_time_limit(120s)
+  saved = some_blocks(count, seed)
+  tape = spliced(saved, spares, seed)
+  var tally = Tally(none), turns = List<Turn>()
+  for at, arrival in tape {
+    turns += tally.turns_after_packets([arrival])
+    known = model_blocks(saved, tape[..at + 1])
+    in_order = saved.find_where(good => not known.has(good)) else count
+    expect turns == saved[..in_order].map(good => Turn { lost_before: none, good })
+  }
+
+  tally.end()
+  turns += tally.turns_after([])
+  expect turns.map(turn => turn.good) == model_blocks(saved, tape) and tally.recovered == turns.size
+  accounted = turns.flat_map(turn => numbers_in(turn.lost_before) + [turn.good.number])
+  expect accounted + numbers_in(tally.lost_at_end()) == saved.map(good => good.number)
+}
+
+test "a false spare that rebuilds no pattern costs no good block, and a true one still helps" {
+  saved = some_blocks(3)
+  [one, two, three, :spare(first), second] = packets_of(saved, 2) else panic("there are five")
+  forged = Packet.spare(spare.Spare { ..first, sum: parity.blank })
+  expect blocks_given([one, forged, three]) == [saved[0], saved[2]]
+  expect blocks_given([forged, three, one, each(two, second)]) == saved
+}
+
+test "a block's own copy takes the place of a rebuilt one that's still waiting" {
+  saved = some_blocks(17)
+  tape = packets_of(saved, 1)
+  other = saved[..16].map(good => good.pattern) + [saved[0].pattern]
+  forged = Packet.spare(spare.made_for(other, saved[0].recording, 1, 0))
+  expect blocks_given([forged, tape[17]] + tape[..16]) == saved
 }
