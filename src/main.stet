@@ -186,9 +186,24 @@ fn age(input: Path?, out: Path?, faults: Wear, seed: Int) {
 // Why a reading wasn't saved.
 type Unsaved = no_patterns | kept_old_file
 
+fn blocks_in(gap: Gap) -> Text {
+  if gap.first == gap.last { "block {gap.first}" } else { "blocks {gap.first} to {gap.last}" }
+}
+
 fn report_lost(gap: Gap?) {
-  Gap { first, last } = gap else return
-  io.print_error(if first == last { "lost block {first}" } else { "lost blocks {first} to {last}" })
+  if gap is some(lost) { io.print_error("lost {blocks_in(lost)}") }
+}
+
+fn report_spares(tally: Tally) {
+  var reported = 0
+  while tally.rebuilt_after(reported) is some(rebuilt) {
+    io.print_error("rebuilt {blocks_in(rebuilt)}")
+    reported = rebuilt.last
+  }
+
+  if tally.margin() is some(margin) {
+    io.print_error("the weakest group could lose {margin.with_noun("more block", "more blocks")}")
+  }
 }
 
 // Prints each pattern whose turn has come. A whole tape's may come at once, so `spill` is called
@@ -313,6 +328,7 @@ fn read(input: Path?, out: Path?, choice: Choice?) -> u8 {
   }
 
   report_lost(tally.lost_at_end())
+  report_spares(tally)
   report_other_recordings(tally)
   count = tally.chosen()?.count else {
     io.print_error("no recording {tally.wanted()} on this tape")

@@ -707,6 +707,8 @@ test "a spare alone shows that its recording was there, and saves nothing" with 
   })
 }
 
+fn weakest(margin: Str) -> Text { "the weakest group could lose {margin}\n" }
+
 test "from a pipe, the patterns after a gap wait only until it can be rebuilt" with scenarios {
   with_tool(() => {
     tape = with_spares(beats, 1)
@@ -721,5 +723,92 @@ test "from a pipe, the patterns after a gap wait only until it can be rebuilt" w
 
     command.close_input()
     expect command.wait_for_exit(1s) == 0
+    expect command.stderr()
+      == "rebuilt block 2\n{weakest("0 more blocks")}recovered 3 of 3, lost 0\n"
+  })
+}
+
+const whole_song = "recovered 18 of 18, lost 0\n"
+
+test "spares bring a song back from dropouts, until a group has too few" with scenarios {
+  with_tool(() => {
+    song = song_text()
+    _ = with_spares(song, 2)
+    expect run_command("read tape")
+      == CommandResult { stdout: song, stderr: weakest("2 more blocks") + whole_song }
+
+    expect run_command("age tape -o worn --dropouts 40 --seed 606") == CommandResult {}
+    report = "rebuilt block 8\nrebuilt block 14\nrebuilt blocks 17 to 18\n"
+      + weakest("0 more blocks")
+      + whole_song
+    expect run_command("read worn") == CommandResult { stdout: song, stderr: report }
+    expect run_command("read worn -o beats") == CommandResult { stderr: report }
+    expect read_file("beats") == song
+
+    expect run_command("age tape -o worse --dropouts 40 --seed 818") == CommandResult {}
+    losses = "lost block 10\nlost block 14\nrebuilt block 17\nrecovered 16 of 18, lost 2\n"
+    rest =
+      song.split_text("\n\n").filter(text => not (text.contains("Bridge") or text.contains("Solo")))
+    expect run_command("read worse")
+      == CommandResult { exit_code: 1, stdout: rest.join("\n\n"), stderr: losses }
+    expect run_command("read worse -o beats")
+      == CommandResult { exit_code: 1, stderr: losses + kept }
+    expect read_file("beats") == song
+  })
+}
+
+// The tape's blocks and spares, counted from 1 as they lie, in this order.
+fn sound_at(tape: [u8], places: [Int]) -> List<u8> { places.flat_map(at => block_of(tape, at)) }
+
+test "rebuilt neighbours are joined across groups, and come before other recordings"
+    with scenarios {
+  with_tool(() => {
+    tape = with_spares(song_text(), 2)
+    places = List.filled_by(22, i => i + 1).filter(at => at != 16 and at != 19)
+    write_file("spliced", tape_with(sound_at(tape, places) + recorded(beats)[44..]))
+    expect run_command("read spliced") == CommandResult {
+      exit_code: 1,
+      stdout: song_text(),
+      stderr: "rebuilt blocks 16 to 17\n{weakest("1 more block")}"
+        + "also on this tape: recording 2, saved with 3 patterns\n{whole_song}",
+    }
+  })
+}
+
+test "a spare counts once, wherever it lies and whichever copy it's from" with scenarios {
+  with_tool(() => {
+    (few, many) = (with_spares(beats, 1), with_spares(beats, 8))
+    expect read_tape(tape_with(sound_at(few, [4, 4]) + sound_at(many, [4, 1]))) == CommandResult {
+      exit_code: 1,
+      stdout: only([1]),
+      stderr: "lost blocks 2 to 3\nrecovered 1 of 3, lost 2\n",
+    }
+
+    spares = sound_at(many, [11, 6]) + sound_at(few, [4])
+    expect read_tape(tape_with(spares)) == CommandResult {
+      stdout: beats,
+      stderr: "rebuilt blocks 1 to 3\n{weakest("0 more blocks")}{perfect.stderr}",
+    }
+
+    // Block 2 is rebuilt before its own copy comes.
+    expect read_tape(tape_with(spares + spares + sound_at(few, [2]))) == CommandResult {
+      stdout: beats,
+      stderr: "rebuilt block 1\nrebuilt block 3\n{weakest("1 more block")}{perfect.stderr}",
+    }
+  })
+}
+
+test "another recording's spares rebuild nothing, and give no margin" with scenarios {
+  with_tool(() => {
+    theirs = sound_at(with_spares(beats.replace("tempo 90", "tempo 91"), 2), [4, 5])
+    other = "also on this tape: recording 2, saved with 3 patterns\n"
+    expect read_tape(tape_with(sound_at(recorded(beats), [1, 3]) + theirs)) == CommandResult {
+      exit_code: 1,
+      stdout: only([1, 3]),
+      stderr: "lost block 2\n{other}recovered 2 of 3, lost 1\n",
+    }
+
+    expect read_tape(tape_with(recorded(beats)[44..] + theirs))
+      == CommandResult { exit_code: 1, stdout: beats, stderr: other + perfect.stderr }
   })
 }

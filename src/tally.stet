@@ -17,7 +17,7 @@ const max_recordings = 99
 // Recordings are numbered by where their first good blocks or spares lie.
 pub type Choice = Int where 1 <= it <= max_recordings
 
-// A run of blocks that were lost, including both ends.
+// A run of blocks that were lost or rebuilt, including both ends.
 pub data Gap { first: Number, last: Number } where first <= last
 
 // A block to give back.
@@ -31,7 +31,8 @@ pub type Tally {
   pub readonly has_ended: Bool = false,
   // For each group, a bit for each place that has had a good copy.
   seen: [u32; max_groups] = [0; max_groups],
-  current: Rebuilder = Rebuilder(),  // For the group of the next block to give back.
+  given: [u32; max_groups] = [0; max_groups],  // And for each block that was given back.
+  current: Rebuilder = Rebuilder(),            // For the group of the next block to give back.
   // There are none of these until something comes for a later group, and then there's one for each
   // group. A full tape's take 3.5 MB.
   early: List<Rebuilder> = [],
@@ -163,6 +164,7 @@ pub fn Tally.next(edit self) -> Turn? {
         @current = @early.get(number / group_size) else Rebuilder()
       }
 
+      @given[spare.group_of(number)] |= u32(1) << spare.position_of(number)
       @last = number
       @recovered += 1
       return Turn { lost_before, good: Block { recording, number, pattern: saved } }
@@ -180,6 +182,38 @@ pub fn Tally.lost_at_end(self) -> Gap? {
 
   count = try @chosen()?.count
   if @last < count { Gap { first: @last + 1, last: count } } else { none }
+}
+
+// Whether this block was given back, though it has had no good copy.
+pub fn Tally.is_rebuilt(self, number: Number) -> Bool {
+  group = spare.group_of(number)
+  ((@given[group] & ~@seen[group]) >> spare.position_of(number)) & 1 == 1
+}
+
+// Returns the first run of rebuilt blocks that are above this number.
+pub fn Tally.rebuilt_after(self, number: Size) -> Gap? {
+  for first in number + 1..@last + 1 {
+    if @is_rebuilt(first) {
+      var last = first
+      while last < @last and @is_rebuilt(last + 1) { last += 1 }
+      return Gap { first, last }
+    }
+  }
+
+  none
+}
+
+// Returns how many more blocks the weakest group could lose. It's none if a block is lost, or if no
+// spare is good.
+pub fn Tally.margin(self) -> Int? {
+  count = try @chosen()?.count
+  if @recovered < count or @seen.all(places => places >> group_size == 0) { return none }
+  var least = parity.max_spares
+  for group in 0..spare.group_count(count) {
+    least = min(least, @seen[group].count_ones() - spare.size_of(group, count))
+  }
+
+  least
 }
 
 // Whether nothing is left behind that the user didn't choose to leave.

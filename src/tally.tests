@@ -153,6 +153,15 @@ test "however spares are spliced, each block comes back as soon as the rule allo
   expect turns.map(turn => turn.good) == model_blocks(saved, tape) and tally.recovered == turns.size
   accounted = turns.flat_map(turn => numbers_in(turn.lost_before) + [turn.good.number])
   expect accounted + numbers_in(tally.lost_at_end()) == saved.map(good => good.number)
+
+  rebuilt = model_blocks(saved, tape).filter(good => not tape.has(:block(good)))
+  expect saved.filter(good => tally.is_rebuilt(good.number)) == rebuilt
+
+  // With all 8 spares, a group has 8 more than its patterns.
+  margins =
+    packets_of(saved, 8).chunks(24).map(all => all.count(one => tape.has(one)) + 8 - all.size)
+  has_spare = tape.any(one => one is :spare(good) and good.recording == saved[0].recording)
+  expect tally.margin() == if has_spare and turns.size == count { margins.min() } else { none }
 }
 
 test "a false spare that rebuilds no pattern costs no good block, and a true one still helps" {
