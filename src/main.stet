@@ -48,6 +48,7 @@ data Read {
 
 data Survey {
   blocks: block.Number = 200,  // how many made-up patterns to record
+  spares: spare.Count = 0,     // how many spare blocks follow each group of 16 patterns
   seed: Int = 1,               // the same seed gives the same patterns and wear
 }
 
@@ -62,7 +63,7 @@ Age is cli.Cli {
 }
 
 Read is cli.Cli { out as "-o --out PATTERNS", recording as "--recording N" }
-Survey is cli.Cli
+Survey is cli.Cli { spares as "--spares N" }
 
 // Every output goes through `save_or_print`, and only after it's been told apart from the input.
 claim before output.save_or_print(out, _) {
@@ -349,7 +350,7 @@ fn run(command: Command) -> u8 {
     :record(patterns, options) => record(patterns.path(), options.out.path(), options.spares)
     :age(tape, options) => age(tape.path(), options.out.path(), options.faults(), options.seed)
     :read(tape, options) => return read(tape.path(), options.out?.path(), options.recording)
-    :survey(options) => io.write_stdout(survey.report(options.blocks, options.seed))
+    :survey(options) => io.write_stdout(survey.report(options.blocks, options.spares, options.seed))
   }
 
   0

@@ -812,3 +812,14 @@ test "another recording's spares rebuild nothing, and give no margin" with scena
       == CommandResult { exit_code: 1, stdout: beats, stderr: other + perfect.stderr }
   })
 }
+
+test "survey says how many spares its tapes have, and takes 0 to 8" with scenarios {
+  with_tool(() => {
+    (spares, words) = each((0, ""), (1, ", with 1 spare a group"), (4, ", with 4 spares a group"))
+    result = run_command("survey --blocks 1 --spares {spares}")
+    expect result.exit_code == 0
+      and result.stdout.starts_with("Blocks recovered, out of 1{words}\n")
+    expect result.stdout.ends_with("passed off as patterns: 0\n")
+    expect run_command("survey --spares 9").exit_code == 2
+  })
+}

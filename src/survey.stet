@@ -6,6 +6,8 @@ import ./packet { Packet }
 import ./pattern
 import ./reader { Reader }
 import ./recorder
+import ./spare
+import ./tally { Tally }
 import ./wear { Ager, Wear }
 
 // Each fault is tried at 1 to `levels` times its step.
@@ -30,23 +32,37 @@ fn Fault.wear(self, amount: F64) -> Wear {
   }
 }
 
-// A wrong block is one that passed its check, and yet isn't what was saved.
+// A wrong block is one that passed its check or was rebuilt, and yet isn't what was saved.
 data Outcome { recovered: Int = 0, wrong: Int = 0 }
 
 // Records, ages and reads the tape in one stream, so that it's never held in memory.
-fn trial(saved: [Block], faults: Wear, seed: Int) -> Outcome {
-  var ager = Ager(faults, seed), reader = Reader(), outcome = Outcome {}
-  recorder.record(saved.map(good => good.pattern), 0, fresh => {
-    ager.feed(fresh, worn => reader.feed(worn, good => outcome.count(good, saved)))
+fn trial(saved: [Block], spares: spare.Count, faults: Wear, seed: Int) -> Outcome {
+  var ager = Ager(faults, seed), reader = Reader(), tally = Tally(none), outcome = Outcome {}
+  recorder.record(saved.map(good => good.pattern), spares, fresh => {
+    ager.feed(fresh, worn => reader.feed(worn, good => outcome.hear(good, edit tally, saved)))
   })
 
-  ager.finish(worn => reader.feed(worn, good => outcome.count(good, saved)))
-  reader.flush(good => outcome.count(good, saved))
+  ager.finish(worn => reader.feed(worn, good => outcome.hear(good, edit tally, saved)))
+  reader.flush(good => outcome.hear(good, edit tally, saved))
+  tally.end()
+  outcome.count_rebuilt(edit tally, saved)
   outcome
 }
 
-fn Outcome.count(edit self, heard: Packet, saved: [Block]) {
-  :block(found) = heard else return
+fn Outcome.hear(edit self, found: Packet, edit tally: Tally, saved: [Block]) {
+  if found is :block(good) { @count(good, saved) }
+  tally.admit(found)
+  @count_rebuilt(edit tally, saved)
+}
+
+// Spares follow their group here, so a block that's rebuilt won't be heard later and counted twice.
+fn Outcome.count_rebuilt(edit self, edit tally: Tally, saved: [Block]) {
+  while tally.next() is some(turn) {
+    if tally.is_rebuilt(turn.good.number) { @count(turn.good, saved) }
+  }
+}
+
+fn Outcome.count(edit self, found: Block, saved: [Block]) {
   if saved.get(found.number - 1) == found { @recovered += 1 } else { @wrong += 1 }
 }
 
@@ -70,14 +86,20 @@ fn chart(fault: Fault, outcomes: [Outcome], count: block.Number) -> Text {
   text
 }
 
-pub fn report(count: block.Number, seed: Int) -> Text {
+pub fn report(count: block.Number, spares: spare.Count, seed: Int) -> Text {
   var rng = random.new(seed)
   saved = block.numbered(List.filled_by(count, _ => pattern.made_up(edit rng)))
 
-  var text = "Blocks recovered, out of {count}\n\n", wrong = 0
+  with_spares = if spares == 0 {
+    ""
+  } else {
+    ", with {spares.with_noun("spare", "spares")} a group"
+  }
+
+  var text = "Blocks recovered, out of {count}{with_spares}\n\n", wrong = 0
   for fault in Fault.all {
     outcomes = parallel.filled_by(levels, index => {
-      trial(saved, fault.wear(F64((index + 1) * fault.step)), seed)
+      trial(saved, spares, fault.wear(F64((index + 1) * fault.step)), seed)
     })
 
     text.add("{chart(fault, outcomes, count)}\n")
