@@ -5,12 +5,13 @@
 // a gap wait.
 must only panic explicitly
 
+import bitset { BitSet }
 import ./block { Block, Number, Recording }
-import ./packet { Packet }
+import ./packet { Packet, Place }
 import ./parity { group_size }
 import ./pattern { Pattern }
 import ./rebuilder { Rebuilder }
-import ./spare { max_groups }
+import ./spare { Group }
 
 const max_recordings = 99
 
@@ -29,10 +30,10 @@ pub type Tally {
   pub readonly last: Size = 0,  // The number of the last block given back.
   pub readonly recovered: Size = 0,
   pub readonly has_ended: Bool = false,
-  // For each group, a bit for each place that has had a good copy.
-  seen: [u32; max_groups] = [0; max_groups],
-  given: [u32; max_groups] = [0; max_groups],  // And for each block that was given back.
-  current: Rebuilder = Rebuilder(),            // For the group of the next block to give back.
+  seen: BitSet = empty_set(),  // Has the key of each block and spare that has had a good copy.
+  has_spare: Bool = false,
+  unheard: BitSet = empty_set(),     // The blocks that were given back before they had a good copy.
+  current: Rebuilder = Rebuilder(),  // For the group of the next block to give back.
   // There are none of these until something comes for a later group, and then there's one for each
   // group. A full tape's take 3.5 MB.
   early: List<Rebuilder> = [],
@@ -49,6 +50,14 @@ pub type Tally {
       if first_copy(@heard, known, number) is some(good) { @kept(number) == good.pattern }
     }
   }
+
+// A set has room for a full tape from the start, so that a long tape takes no more memory.
+fn empty_set() -> BitSet {
+  BitSet.of_words(List.filled(key(spare.max_groups - 1, 0) / 64 + 1, 0))
+}
+
+fn key(group: Group, place: Place) -> Size { (group_size + parity.max_spares) * group + place }
+fn block_key(number: Number) -> Size { key(spare.group_of(number), spare.position_of(number)) }
 
 spec fn recordings_in(heard: [Packet]) -> [Recording] {
   claim every good in heard { result.has(good.recording()) }
@@ -117,9 +126,10 @@ pub fn Tally.admit(edit self, found: Packet) {
     @recordings.push(found.recording())
   }
 
-  (group, bit) = (found.group(), u32(1) << found.place())
-  if found.recording() != @recordings.get(wanted - 1) or @seen[group] & bit != 0 { return }
-  @seen[group] |= bit
+  if found.recording() != @recordings.get(wanted - 1) { return }
+  group = found.group()
+  if not @seen.add(key(group, found.place())) { return }
+  if found is :spare(_) { @has_spare = true }
   if group == @last / group_size {
     @current.add(found)
   } else if group > @last / group_size {
@@ -164,7 +174,7 @@ pub fn Tally.next(edit self) -> Turn? {
         @current = @early.get(number / group_size) else Rebuilder()
       }
 
-      @given[spare.group_of(number)] |= u32(1) << spare.position_of(number)
+      if not @seen.has(block_key(number)) { @unheard.add(number) }
       @last = number
       @recovered += 1
       return Turn { lost_before, good: Block { recording, number, pattern: saved } }
@@ -186,8 +196,7 @@ pub fn Tally.lost_at_end(self) -> Gap? {
 
 // Whether this block was given back, though it has had no good copy.
 pub fn Tally.is_rebuilt(self, number: Number) -> Bool {
-  group = spare.group_of(number)
-  ((@given[group] & ~@seen[group]) >> spare.position_of(number)) & 1 == 1
+  @unheard.has(number) and not @seen.has(block_key(number))
 }
 
 // Returns the first run of rebuilt blocks that are above this number.
@@ -207,10 +216,11 @@ pub fn Tally.rebuilt_after(self, number: Size) -> Gap? {
 // spare is good.
 pub fn Tally.margin(self) -> Int? {
   count = try @chosen()?.count
-  if @recovered < count or @seen.all(places => places >> group_size == 0) { return none }
+  if @recovered < count or not @has_spare { return none }
   var least = parity.max_spares
   for group in 0..spare.group_count(count) {
-    least = min(least, @seen[group].count_ones() - spare.size_of(group, count))
+    good = @seen.count_in(key(group, 0), key(group, 0) + group_size + parity.max_spares)
+    least = min(least, good - spare.size_of(group, count))
   }
 
   least

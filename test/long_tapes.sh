@@ -1,5 +1,5 @@
 # Sends long tapes through the built program, $PROGRAM, in pipes and files, and checks the reader's
-# time and memory. optimized.sh runs it. It needs Linux's /proc, and 1.7 GB of temporary files.
+# time and memory. optimized.sh runs it. It needs Linux's /proc, and 2.6 GB of temporary files.
 set -e
 set -u
 
@@ -10,6 +10,7 @@ max_kilobytes=6144
 spare_kilobytes=256
 kilobytes_a_core=480  # for the buffers of each core after the first
 waiting_kilobytes=$((5000000 / 1024))  # for the patterns after a gap
+rebuilt=  # the report's lines about spares
 
 fail() {
   echo "$1" >&2
@@ -44,7 +45,7 @@ measure() {
   exec 4<&-
   wait $reader
   wait
-  [ "$report" = "recovered $count of $count, lost 0" ] || fail "$1: $report"
+  [ "$report" = "${rebuilt}recovered $count of $count, lost 0" ] || fail "$1: $report"
 }
 
 from_a_pipe() {
@@ -103,11 +104,56 @@ check_with_a_gap() {
   cat block >> tape.wav
   dd if=/dev/zero of=tape.wav bs=1 seek=$first count=$size conv=notrunc status=none
   echo "With block 1 last:"
+  check_waiting
+}
+
+# Checks each way of reading against what it took when no block had to wait.
+check_waiting() {
   for run in from_cat.1 from_a_file.1 from_a_file.4 from_a_file_to_a_file.4 \
     from_a_file_to_a_named_pipe.4; do
     time_runs "${run%.*}" "${run#*.}" 1
     [ "$peak" -le $(($(cat "$run.$count") + waiting_kilobytes)) ] || fail "waiting takes too much"
   done
+}
+
+# Records with 8 spares, and erases the first $1 blocks of every group. Any ninth is kept in
+# `ninths`. A reading has to rebuild the first 8.
+record_and_erase() {
+  "$PROGRAM" record saved -o tape.wav --spares 8
+  size=$((2 * 12480))
+  for at in $(seq $((44 + 2 * 4410)) $((24 * size)) $(($(wc -c < tape.wav) - size))); do
+    [ "$1" = 8 ] || dd if=tape.wav bs=$size count=1 iflag=skip_bytes skip=$((at + 8 * size)) status=none
+    dd if=/dev/zero of=tape.wav bs=$size count="$1" oflag=seek_bytes seek=$at conv=notrunc status=none
+  done > ninths
+  rebuilt="$(awk -v count=$count 'BEGIN {
+    for (n = 1; n <= count; n += 16) print "rebuilt blocks", n, "to", n + 7 < count ? n + 7 : count
+  }')
+the weakest group could lose 0 more blocks
+"
+}
+
+check_with_8_to_rebuild() {
+  record_and_erase 8
+  echo "With 8 blocks of every group to rebuild:"
+  for run in from_a_file.1 from_a_file.4; do
+    time_runs "${run%.*}" "${run#*.}" 5
+    [ "$(median 3)" -lt $max_milliseconds ] || fail "it took $(median 3) ms by the clock"
+    [ "$peak" -le $(($(cat "$run.$count") + spare_kilobytes)) ] || fail "rebuilding takes too much"
+  done
+}
+
+check_one_short() {
+  record_and_erase 9
+  code=0
+  "$PROGRAM" read tape.wav > found 2> report || code=$?
+  [ $code = 1 ] && [ "$(tail -n 1 report)" = "recovered 28671 of 65535, lost 36864" ] \
+    || fail "one short: $(tail -n 1 report)"
+  awk -v RS= '(NR - 1) % 16 >= 9 { printf "%s%s\n", gap, $0; gap = "\n" }' saved | cmp - found
+
+  # With the ninth blocks last, all of that waits just as long, and then the reading can be measured.
+  cat ninths >> tape.wav
+  echo "With every group one short until the end:"
+  check_waiting
 }
 
 for count in $minute $hour $full; do
@@ -124,6 +170,10 @@ for count in $minute $hour $full; do
   done
   [ $count != $full ] || check_with_a_gap
   rm tape.wav
+  [ $count != $hour ] || check_with_8_to_rebuild
+  [ $count != $full ] || check_one_short
+  rebuilt=
+  rm -f tape.wav
 done
 
 code=0
