@@ -1,6 +1,7 @@
 // What a good frame holds: a pattern's own block, or a spare.
-must not panic
+must only panic explicitly
 
+import crc
 import ./block { Block, Frame, Recording }
 import ./parity { group_size, max_spares }
 import ./spare { Spare }
@@ -8,13 +9,27 @@ import ./spare { Spare }
 pub type Packet = block(Block) | spare(Spare)
 
 // Within a group, the blocks have the first 16 places, and the spares have the rest.
-pub type Place = Int where 0 <= it < group_size + max_spares
+pub const place_count = group_size + max_spares
+pub type Place = Int where 0 <= it < place_count
 
 pub fn decode(frame: Frame) -> Packet? {
   claim never panics
   claim terminates
 
   if block.decode(frame) is some(good) { :block(good) } else { :spare(try spare.decode(frame)) }
+}
+
+// Each kind gives back just what was put in it, so neither is taken for the other.
+pub proof fn block_reads_back(saved: Block) { claim decode(block.encode(saved)) == :block(saved) }
+pub proof fn spare_reads_back(made: Spare) { claim decode(spare.encode(made)) == :spare(made) }
+
+// Whatever happens to one byte of a good block or spare, it's no longer taken for either.
+pub proof fn damaged_byte_is_caught(good: Frame, damaged: Frame, at: Int) {
+  require 0 <= at < block.size, damaged[at] != good[at]
+  require every i in 0..block.size { i == at or damaged[i] == good[i] }
+  claim decode(good) is none or decode(damaged) is none
+
+  if at < 60 { crc.crc32_shows_change(0, good[..60], at, damaged[at]) }
 }
 
 pub fn Packet.recording(self) -> Recording {

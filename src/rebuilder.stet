@@ -25,6 +25,19 @@ pub fn Rebuilder.pattern_at(self, at: Position) -> Pattern? {
 
 // Takes one of the group's blocks or spares, which mustn't be a copy of one that it was given.
 pub fn Rebuilder.add(edit self, found: Packet) {
+  // A block always takes its own slot, and nothing else displaces a pattern.
+  claim every at in 0..group_size {
+    if found is :block(good) and at == spare.position_of(good.number) {
+      @pattern_at(at) == good.pattern
+    } else if (old self).pattern_at(at) is some(saved) {
+      @pattern_at(at) == saved
+    }
+  }
+
+  if found is :block(own) {
+    proof spare.shard_reads_back(own.pattern)
+  }
+
   size = spare.size_of(found.group(), found.recording().count)
   waiting: Slot = match found {
     :block(good) =>
@@ -38,6 +51,7 @@ pub fn Rebuilder.add(edit self, found: Packet) {
 
 fn Rebuilder.first_empty(self, size: Size) -> Position? {
   require size <= group_size
+  claim if result is some(at) { @slots[at] is :empty }
 
   for at in 0..size {
     if @slots[at] is :empty { return at }
@@ -59,6 +73,9 @@ fn Slot.equation(self, at: Position) -> Equation {
 // check that shouldn't have, so the spares are just dropped.
 fn Rebuilder.rebuild(edit self, size: Size) {
   require size <= group_size
+  claim every at in 0..group_size {
+    (old @slots)[at] is :spare(_, _) or @slots[at] == (old @slots)[at]
+  }
 
   var equations = [Slot.empty.equation(0); group_size]
   for at in 0..group_size { equations[at] = @slots[at].equation(at) }

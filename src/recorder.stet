@@ -85,15 +85,37 @@ pub fn record<E>(patterns: [Pattern], spares: spare.Count, emit: fn([u8]) fails 
 
   claim if succeeds { Signal.record_block.calls.size == patterns.size }
 
+  // A group's spares come after all of its blocks, in order, and before the next group's.
+  claim before Signal.record_spare(_, made, _, _) {
+    made.recording == block.recording_of(patterns)
+      and Signal.record_block.calls.size == min(16 * (made.group + 1), patterns.size)
+      and Signal.record_spare.calls.size == spares * made.group + made.index
+      and made.index < spares
+  }
+
+  claim before Signal.record_block(_, saved, _, _) {
+    Signal.record_spare.calls.size == spares * ((saved.number - 1) / 16)
+  }
+
+  claim if succeeds {
+    Signal.record_spare.calls.size == spares * ((patterns.size + 15) / 16)
+  }
+
   leader = [u8(0); 2 * leader_samples]
   emit(leader)
 
   recording = block.recording_of(patterns)
   var room = [u8(0); block_bytes + shape_size], signal = Signal {}
   for i, saved in patterns {
+    invariant Signal.record_block.calls.size == i
+    invariant Signal.record_spare.calls.size
+      == spares * if i == patterns.size { (i + 15) / 16 } else { i / 16 }
+
     signal.record_block(Block { recording, number: i + 1, pattern: saved }, edit room, emit)
     if (i + 1) % group_size == 0 or i + 1 == patterns.size {
       for index in 0..spares {
+        invariant Signal.record_spare.calls.size == spares * (i / 16) + index
+
         made = spare.made_for(patterns, recording, i / group_size, index)
         signal.record_spare(made, edit room, emit)
       }
@@ -126,6 +148,13 @@ fn Signal.record_block<E>(edit self, saved: Block, edit room: [u8], emit: fn([u8
 
 fn Signal.record_spare<E>(edit self, made: Spare, edit room: [u8], emit: fn([u8]) fails E) {
   require room.size >= block_bytes + shape_size
+  claim before pass_on(sound, _) {
+    sound.size == block_bytes
+      and has_bits(sound, spare.encode(made), framing.bits_per_block, (old self).is_high())
+  }
+
+  claim pass_on.calls.size == 1
+  claim @is_high() == starts_high(spare.encode(made), framing.bits_per_block, (old self).is_high())
 
   @write_frame(spare.encode(made), edit room)
   pass_on(room[..block_bytes], emit)

@@ -43,7 +43,18 @@ pub fn position_of(number: Number) -> Position { (number - 1) % group_size }
 // How many patterns the group has.
 pub fn size_of(group: Group, blocks: Number) -> Int { min(blocks - group * group_size, group_size) }
 
+// A shard's layout, for claims.
+spec fn packs(shard: Shard, saved: Pattern) -> Bool {
+  (every i in 0..16 { shard[i] == saved.name[i] })
+    and shard.load_le16(16) == saved.tempo + 512 * saved.length
+    and shard[18] == saved.swing
+    and shard[19] == 0
+    and every i in 0..8 { shard.load_le32(20 + 4 * i) == saved.tracks[i] }
+}
+
 pub fn shard_of(saved: Pattern) -> Shard {
+  claim packs(result, saved)
+
   var shard = copy parity.blank
   shard[..tempo_at].copy_from(saved.name)
   shard.store_le16(tempo_at, u16(saved.tempo + tempo_limit * saved.length))
@@ -54,6 +65,10 @@ pub fn shard_of(saved: Pattern) -> Shard {
 
 // Returns none if no pattern has this shard.
 pub fn pattern_in(shard: Shard) -> Pattern? {
+  claim every saved: Pattern {
+    if packs(shard, saved) { result == saved }
+  }
+
   tempo = try Tempo.of(Int(shard.load_le16(tempo_at)) % tempo_limit)
   length = try Length.of(Int(shard.load_le16(tempo_at)) / tempo_limit)
   swing = try Swing.of(shard[swing_at])
@@ -66,6 +81,8 @@ pub fn pattern_in(shard: Shard) -> Pattern? {
 
   Pattern { name, tempo, swing, length, tracks }
 }
+
+pub proof fn shard_reads_back(saved: Pattern) { claim pattern_in(shard_of(saved)) == saved }
 
 // Returns the shards of one group of a recording's patterns.
 fn shards_of(patterns: [Pattern], group: Group) -> Shards {
@@ -86,7 +103,18 @@ pub fn made_for(patterns: [Pattern], recording: Recording, group: Group, index: 
   Spare { recording, group, index, sum }
 }
 
+// The layout above, for claims.
+spec fn holds(frame: Frame, spare: Spare) -> Bool {
+  frame.load_le16(0) == 8 * spare.group + spare.index
+    and frame.load_le16(2) == spare.recording.count
+    and frame.load_le32(4) == spare.recording.id
+    and (every i in 0..52 { frame[8 + i] == spare.sum[i] })
+    and frame.load_le32(60) == crc.crc32_of(0, frame[..60])
+}
+
 pub fn encode(spare: Spare) -> Frame {
+  claim holds(result, spare)
+
   var frame = [u8(0); block.size]
   frame.store_le16(0, u16(max_spares * spare.group + spare.index))
   frame.store_le16(2, u16(spare.recording.count))
@@ -98,6 +126,13 @@ pub fn encode(spare: Spare) -> Frame {
 
 // Returns none if the checksum is wrong, or if a field holds what no recorder would write.
 pub fn decode(frame: Frame) -> Spare? {
+  claim never panics
+  claim terminates
+  claim if result is some(spare) { holds(frame, spare) }
+  claim every spare: Spare {
+    if holds(frame, spare) { result == spare }
+  }
+
   if frame[shard_at + mark_at] != 0 { return none }
   if frame.load_le32(checksum_at) != crc.crc32(0, frame[..checksum_at]) { return none }
 

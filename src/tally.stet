@@ -43,6 +43,9 @@ pub type Tally {
   claim @recovered <= @last <= (@chosen()?.count else 0)
   claim @early.size == 0
     or (@chosen() is some(known) and @early.size == spare.group_count(known.count))
+  claim every number in 1..block.max_count + 1 {
+    @seen.has(block_key(number)) == (@copy_of(number) is not none)
+  }
   // Until the tape ends, nothing is given up for lost, and every first copy that's to come is kept.
   claim @has_ended or @recovered == @last
   claim if @chosen() is some(known) {
@@ -53,10 +56,12 @@ pub type Tally {
 
 // A set has room for a full tape from the start, so that a long tape takes no more memory.
 fn empty_set() -> BitSet {
+  claim every i: Int { not result.has(i) }
+
   BitSet.of_words(List.filled(key(spare.max_groups - 1, 0) / 64 + 1, 0))
 }
 
-fn key(group: Group, place: Place) -> Size { (group_size + parity.max_spares) * group + place }
+fn key(group: Group, place: Place) -> Size { packet.place_count * group + place }
 fn block_key(number: Number) -> Size { key(spare.group_of(number), spare.position_of(number)) }
 
 spec fn recordings_in(heard: [Packet]) -> [Recording] {
@@ -196,6 +201,8 @@ pub fn Tally.lost_at_end(self) -> Gap? {
 
 // Whether this block was given back, though it has had no good copy.
 pub fn Tally.is_rebuilt(self, number: Number) -> Bool {
+  claim if result { @copy_of(number) is none }
+
   @unheard.has(number) and not @seen.has(block_key(number))
 }
 
@@ -219,7 +226,8 @@ pub fn Tally.margin(self) -> Int? {
   if @recovered < count or not @has_spare { return none }
   var least = parity.max_spares
   for group in 0..spare.group_count(count) {
-    good = @seen.count_in(key(group, 0), key(group, 0) + group_size + parity.max_spares)
+    var good = 0
+    for place in 0..packet.place_count { good += Int(@seen.has(key(group, place))) }
     least = min(least, good - spare.size_of(group, count))
   }
 
