@@ -3,7 +3,8 @@ must only panic explicitly
 
 import crc
 import ./block { Block, Frame, Recording }
-import ./parity { group_size, max_spares }
+import ./parity { Shards, group_size, max_spares }
+import ./pattern { Pattern }
 import ./spare { Spare }
 
 pub type Packet = block(Block) | spare(Spare)
@@ -51,4 +52,28 @@ pub fn Packet.place(self) -> Place {
     :block(good) => spare.position_of(good.number)
     :spare(good) => group_size + good.index
   }
+}
+
+// Whether this is what the recorder writes in its place, for these patterns.
+pub spec fn Packet.is_made_from(self, patterns: List<Pattern>) -> Bool {
+  patterns.size == @recording().count and match self {
+    :block(good) => good.pattern == patterns[good.number - 1]
+    :spare(good) => good.sum == parity.spare_of(spare.shards_of(patterns, good.group), good.index)
+  }
+}
+
+// Whether its group could have these shards.
+pub spec fn Packet.is_true_of(self, shards: Shards) -> Bool {
+  opaque
+
+  size = spare.size_of(@group(), @recording().count)
+  (every at in size..group_size { shards[at] == parity.blank }) and match self {
+    :block(good) => spare.shard_of(good.pattern) == shards[spare.position_of(good.number)]
+    :spare(good) => parity.from_spare(good.index, good.sum).is_true_of(shards)
+  }
+}
+
+pub proof fn recorded_is_true(found: Packet, patterns: List<Pattern>) {
+  require found.is_made_from(patterns)
+  claim found.is_true_of(spare.shards_of(patterns, found.group()))
 }

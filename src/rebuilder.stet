@@ -5,7 +5,7 @@
 must only panic explicitly
 
 import ./packet { Packet }
-import ./parity { Equation, Position, Shard, group_size, max_spares }
+import ./parity { Equation, Position, Shard, Shards, group_size, max_spares }
 import ./pattern { Pattern }
 import ./spare
 
@@ -15,10 +15,37 @@ type Slot = empty | block(Shard) | spare(SmallIndex, Shard)
 
 pub type Rebuilder { slots: [Slot; group_size] = [:empty; group_size] }
 
-pub fn Rebuilder.new() -> Rebuilder { Rebuilder {} }
+// Whether all that it holds, or has rebuilt, is true of a group with these shards.
+pub spec fn Rebuilder.is_true_of(self, shards: Shards) -> Bool {
+  opaque
+
+  every at in 0..group_size { @slots[at].is_true_of(at, shards) }
+}
+
+spec fn Slot.is_true_of(self, at: Position, shards: Shards) -> Bool {
+  match self {
+    :empty => true
+    :block(shard) => shard == shards[at]
+    :spare(index, sum) => parity.from_spare(index, sum).is_true_of(shards)
+  }
+}
+
+spec fn is_padded(shards: Shards, size: Size) -> Bool {
+  every at in size..group_size { shards[at] == parity.blank }
+}
+
+pub fn Rebuilder.new() -> Rebuilder {
+  claim every shards: Shards { result.is_true_of(shards) }
+
+  Rebuilder {}
+}
 
 // Returns a pattern whose block it was given, or has rebuilt.
 pub fn Rebuilder.pattern_at(self, at: Position) -> Pattern? {
+  claim every shards: Shards {
+    if result is not none and @is_true_of(shards) { result == spare.pattern_in(shards[at]) }
+  }
+
   :block(shard) = @slots[at] else return none
   spare.pattern_in(shard)
 }
@@ -32,6 +59,10 @@ pub fn Rebuilder.add(edit self, found: Packet) {
     } else if (old self).pattern_at(at) is some(saved) {
       @pattern_at(at) == saved
     }
+  }
+
+  claim every shards: Shards {
+    if (old self).is_true_of(shards) and found.is_true_of(shards) { @is_true_of(shards) }
   }
 
   if found is :block(own) {
@@ -52,6 +83,9 @@ pub fn Rebuilder.add(edit self, found: Packet) {
 fn Rebuilder.first_empty(self, size: Size) -> Position? {
   require size <= group_size
   claim if result is some(at) { @slots[at] is :empty }
+  claim if result is none {
+    every at in 0..size { @slots[at] is not :empty }
+  }
 
   for at in 0..size {
     if @slots[at] is :empty { return at }
@@ -73,17 +107,35 @@ fn Slot.equation(self, at: Position) -> Equation {
 // check that shouldn't have, so the spares are just dropped.
 fn Rebuilder.rebuild(edit self, size: Size) {
   require size <= group_size
+  proved require every at in 0..size { @slots[at] is not :empty }
   claim every at in 0..group_size {
     (old @slots)[at] is :spare(_, _) or @slots[at] == (old @slots)[at]
   }
 
+  claim every shards: Shards {
+    if (old self).is_true_of(shards) and is_padded(shards, size) { @is_true_of(shards) }
+  }
+
   var equations = [Slot.empty.equation(0); group_size]
-  for at in 0..group_size { equations[at] = @slots[at].equation(at) }
-  shards = parity.solve(equations)
-  are_patterns = shards[..size].all(shard => spare.pattern_in(shard) is not none)
+  for at in 0..group_size {
+    invariant every shards: Shards {
+      if @is_true_of(shards) and is_padded(shards, size) {
+        every done in 0..at { equations[done].is_true_of(shards) }
+      }
+    }
+
+    equations[at] = @slots[at].equation(at)
+  }
+
+  solved = parity.solve(equations)
+  prove every shards: Shards {
+    if @is_true_of(shards) and is_padded(shards, size) { solved == shards }
+  }
+
+  are_patterns = solved[..size].all(shard => spare.pattern_in(shard) is not none)
   for at in 0..size {
     if @slots[at] is :spare(_, _) {
-      @slots[at] = if are_patterns { :block(shards[at]) } else { :empty }
+      @slots[at] = if are_patterns { :block(solved[at]) } else { :empty }
     }
   }
 }

@@ -88,6 +88,7 @@ pub fn record<E>(patterns: [Pattern], spares: spare.Count, emit: fn([u8]) fails 
   // A group's spares come after all of its blocks, in order, and before the next group's.
   claim before Signal.record_spare(_, made, _, _) {
     made.recording == block.recording_of(patterns)
+      and made.sum == parity.spare_of(spare.shards_of(patterns, made.group), made.index)
       and Signal.record_block.calls.size == min(16 * (made.group + 1), patterns.size)
       and Signal.record_spare.calls.size == spares * made.group + made.index
       and made.index < spares

@@ -85,7 +85,12 @@ pub fn pattern_in(shard: Shard) -> Pattern? {
 pub proof fn shard_reads_back(saved: Pattern) { claim pattern_in(shard_of(saved)) == saved }
 
 // Returns the shards of one group of a recording's patterns.
-fn shards_of(patterns: [Pattern], group: Group) -> Shards {
+pub fn shards_of(patterns: [Pattern], group: Group) -> Shards {
+  claim every at in 0..group_size {
+    result[at]
+      == if patterns.get(16 * group + at) is some(saved) { shard_of(saved) } else { parity.blank }
+  }
+
   var shards = [parity.blank; group_size]
   for at in 0..group_size {
     if patterns.get(group * group_size + at) is some(saved) { shards[at] = shard_of(saved) }
@@ -97,6 +102,8 @@ fn shards_of(patterns: [Pattern], group: Group) -> Shards {
 // Returns one of the spares that a recording of these patterns can have.
 pub fn made_for(patterns: [Pattern], recording: Recording, group: Group, index: Index) -> Spare {
   require group * group_size < recording.count
+  claim result.recording == recording and result.group == group and result.index == index
+  claim result.sum == parity.spare_of(shards_of(patterns, group), index)
 
   sum = parity.spare_of(shards_of(patterns, group), index)
   if sum[mark_at] != 0 { panic("a sum of zeros is zero") }

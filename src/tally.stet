@@ -8,7 +8,7 @@ must only panic explicitly
 import bitset { BitSet }
 import ./block { Block, Number, Recording }
 import ./packet { Packet, Place }
-import ./parity { group_size }
+import ./parity { Shards, group_size }
 import ./pattern { Pattern }
 import ./rebuilder { Rebuilder }
 import ./spare { Group }
@@ -53,6 +53,15 @@ pub type Tally {
       if first_copy(@heard, known, number) is some(good) { @kept(number) == good.pattern }
     }
   }
+  // What's kept for a group comes from that group's good blocks and spares alone.
+  claim every shards: Shards {
+    if are_true_of(@heard, @chosen(), @last / group_size, shards) { @current.is_true_of(shards) }
+  }
+  claim every group in @last / group_size + 1..@early.size {
+    every shards: Shards {
+      if are_true_of(@heard, @chosen(), group, shards) { @early[group].is_true_of(shards) }
+    }
+  }
 
 // A set has room for a full tape from the start, so that a long tape takes no more memory.
 fn empty_set() -> BitSet {
@@ -87,6 +96,37 @@ spec fn first_copy(heard: [Packet], recording: Recording, number: Int) -> Block?
     good
   } else {
     earlier
+  }
+}
+
+spec fn are_true_of(heard: [Packet], recording: Recording?, group: Int, shards: Shards) -> Bool {
+  every one in heard {
+    if one.recording() == recording and one.group() == group { one.is_true_of(shards) }
+  }
+}
+
+// Whether all that was heard of this block's group is as it was recorded from these patterns.
+spec fn is_made_from(heard: [Packet], good: Block, patterns: List<Pattern>) -> Bool {
+  patterns.size == good.recording.count and every one in heard {
+    if one.recording() == good.recording and one.group() == (good.number - 1) / 16 {
+      one.is_made_from(patterns)
+    }
+  }
+}
+
+proof fn is_as_saved(heard: [Packet], good: Block, patterns: List<Pattern>) {
+  require is_made_from(heard, good, patterns)
+
+  spec group = spare.group_of(good.number)
+  spec shards = spare.shards_of(patterns, group)
+  claim are_true_of(heard, good.recording, group, shards)
+  claim spare.pattern_in(shards[spare.position_of(good.number)]) == patterns[good.number - 1]
+
+  spare.shard_reads_back(patterns[good.number - 1])
+  prove every one in heard {
+    if one.recording() == good.recording and one.group() == group { one.is_true_of(shards) }
+  } by {
+    packet.recorded_is_true(one, patterns)
   }
 }
 
@@ -160,6 +200,13 @@ pub fn Tally.next(edit self) -> Turn? {
     @last == old @last and @recovered == old @recovered and @copy_of(@last + 1) is none
   }
 
+  // A pattern is the one that was saved, even if it's rebuilt, whatever else is on the tape.
+  claim if result is some(Turn { good, .. }) {
+    every patterns: List<Pattern> {
+      if is_made_from(@heard, good, patterns) { good.pattern == patterns[good.number - 1] }
+    }
+  }
+
   // No block that has a good copy is passed over, or left behind when the tape has ended.
   claim every number in old @last + 1..@last { @copy_of(number) is none }
   claim if result is none and @has_ended {
@@ -169,6 +216,13 @@ pub fn Tally.next(edit self) -> Turn? {
   recording = try @chosen()
   for number in @last + 1..recording.count + 1 {
     if @kept(number) is some(saved) {
+      good = Block { recording, number, pattern: saved }
+      prove every patterns: List<Pattern> {
+        if is_made_from(@heard, good, patterns) { saved == patterns[number - 1] }
+      } by {
+        is_as_saved(@heard, good, patterns)
+      }
+
       lost_before = if number > @last + 1 {
         Gap { first: @last + 1, last: number - 1 }
       } else {
@@ -182,7 +236,7 @@ pub fn Tally.next(edit self) -> Turn? {
       if not @seen.has(block_key(number)) { @unheard.add(number) }
       @last = number
       @recovered += 1
-      return Turn { lost_before, good: Block { recording, number, pattern: saved } }
+      return Turn { lost_before, good }
     }
 
     if not @has_ended { break }
