@@ -823,3 +823,17 @@ test "survey says how many spares its tapes have, and takes 0 to 8" with scenari
     expect run_command("survey --spares 9").exit_code == 2
   })
 }
+
+test "a file with spares is rebuilt on several cores just as a pipe is" with scenarios {
+  with_tool(() => {
+    patterns = List.filled(15, beats).join("\n")
+    var tape = with_spares(patterns, 2)
+    tape[start_of(21) + 9000..start_of(23)].fill(0)
+    write_file("tape", tape)
+    expect run_command("read tape") == read_tape(tape)
+    expect run_command("read tape") == CommandResult {
+      stdout: patterns,
+      stderr: "rebuilt blocks 19 to 20\n{weakest("0 more blocks")}recovered 45 of 45, lost 0\n",
+    }
+  })
+}
