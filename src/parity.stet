@@ -156,6 +156,7 @@ pub fn solve(given: [Equation; group_size]) -> Shards {
   prove every a: u8 { times(a, 0) == 0 and times(a, 1) == a } by { times_0_and_1(a) }
   var rows = copy given
   for at in 0..group_size {
+    // The rows stay true, and one more column becomes the identity matrix's each time.
     invariant every shards: Shards {
       if are_true_of(given, shards) { are_true_of(rows, shards) }
     }

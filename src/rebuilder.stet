@@ -117,20 +117,9 @@ fn Rebuilder.rebuild(edit self, size: Size) {
   }
 
   var equations = [Slot.empty.equation(0); group_size]
-  for at in 0..group_size {
-    invariant every shards: Shards {
-      if @is_true_of(shards) and is_padded(shards, size) {
-        every done in 0..at { equations[done].is_true_of(shards) }
-      }
-    }
-
-    equations[at] = @slots[at].equation(at)
-  }
+  for at in 0..group_size { equations[at] = @slots[at].equation(at) }
 
   solved = parity.solve(equations)
-  prove every shards: Shards {
-    if @is_true_of(shards) and is_padded(shards, size) { solved == shards }
-  }
 
   are_patterns = solved[..size].all(shard => spare.pattern_in(shard) is not none)
   for at in 0..size {

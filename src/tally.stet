@@ -122,6 +122,7 @@ proof fn is_as_saved(heard: [Packet], good: Block, patterns: List<Pattern>) {
   claim are_true_of(heard, good.recording, group, shards)
   claim spare.pattern_in(shards[spare.position_of(good.number)]) == patterns[good.number - 1]
 
+  // A shard gives its pattern back, and all that the recorder writes is true of the shards.
   spare.shard_reads_back(patterns[good.number - 1])
   prove every one in heard {
     if one.recording() == good.recording and one.group() == group { one.is_true_of(shards) }

@@ -29,7 +29,6 @@ proof fn associates(a: u8, b: u8, c: u8) {
   times_0_and_1(c)
   times_0_and_1(times(b, c))
   if a > 1 {
-    prove a & 1 == 0 or a & 1 == 1
     associates(a >> 1, b, c)
     times_by_halves(a, b)
     times_by_halves(a, times(b, c))
@@ -56,7 +55,6 @@ proof fn sums_are_linear(
   claim weighted(total, shards, i, count)
     == weighted(first, shards, i, count) ^ times(factor, weighted(second, shards, i, count))
 
-  times_0_and_1(factor)
   if count > 0 {
     at = count - 1
     byte = shards[at][i]
