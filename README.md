@@ -13,9 +13,9 @@ Keeps an imaginary drum machine's patterns on a simulated cassette. It records t
     lost blocks 4 to 5
     recovered 3 of 5, lost 2
 
-Patterns come back once each and in order, wherever their blocks lie. A block's first good copy is used, and it's lost only if it has none. So the patterns after a gap wait until it's filled or the tape ends, and losses are reported at the end.
+Patterns come back once each and in order, wherever their blocks lie. A block's first good copy is used, and it's lost only if it has none and can't be rebuilt from [spares](#spares). So the patterns after a gap wait until it's filled or rebuilt, or the tape ends, and losses are reported at the end.
 
-A tape may have several recordings, as when one was taped over another. They're numbered by where their first good blocks lie. `read --recording N` reads the Nth, where N is 1 to 99 and 1 is the default. The others among the first 99 are listed:
+A tape may have several recordings, as when one was taped over another. They're numbered by where their first good blocks or spares lie. `read --recording N` reads the Nth, where N is 1 to 99 and 1 is the default. The others among the first 99 are listed:
 
     also on this tape: recording 2, saved with 40 patterns
 
@@ -36,6 +36,30 @@ The exit code is 0 if all went well, and 2 for a bad option, a bad file or a fai
 
 A name has 1 to 16 printable ASCII characters. The tempo is 30 to 300, and the swing is 50 (straight, and the default) to 75. The voices are kick, snare, clap, rim, tom, hat, open and crash. A pattern's voices all have the same number of steps, from 1 to 16, and each step is a rest `.`, a ghost note `o`, a hit `x` or an accent `X`. A tape holds up to 65,535 patterns, which is over five hours.
 
+## Spares
+`record --spares N` follows each group of 16 patterns with N spare blocks, where N is 0 to 8 and 0 is the default. The last group may be smaller. Any spare can stand in for any block of its group, so if a group's good blocks and good spares are as many as its patterns, they all come back. Otherwise just its good blocks do. `read` needs no option:
+
+    $ tmp/cassette record examples/song.txt -o tmp/song.wav --spares 2
+    $ tmp/cassette age tmp/song.wav -o - --dropouts 40 --seed 606 | tmp/cassette read - -o tmp/song.txt
+    rebuilt block 8
+    rebuilt block 14
+    rebuilt blocks 17 to 18
+    the weakest group could lose 0 more blocks
+    recovered 18 of 18, lost 0
+
+The rebuilt blocks are those that came back with no good copy anywhere on the tape, and they count as recovered. The weakest group is reported if nothing is lost and the recording has a good spare. When that nears 0, record afresh. A spare counts once, wherever it lies, and copies of the same patterns share their spares, whatever their N.
+
+This is for an hour's patterns (12,722) after 20 years:
+
+| Spares | Tape | Dropouts a minute survived | Patterns lost at 5 a minute | At 10 | At 30 |
+|-|-|-|-|-|-|
+| 0 | 60 minutes | None | 355 | 706 | 1,951 |
+| 2 | 67.5 minutes (12.5% more) | 1 | 32 | 214 | 1,493 |
+| 4 | 75 minutes (25% more) | 3 | 0 | 18 | 692 |
+| 8 | 90 minutes (50% more) | 10 | 0 | 0 | 44 |
+
+Dropouts fall at random, so no rate is sure. "Survived" means that nothing was lost up to that rate with seeds 1 to 3, at 1 to 5, 10, 15 and 20 a minute. The losses are for seed 1. A shorter tape has fewer groups to be unlucky: `survey --spares N` charts 200 patterns, and loses none up to 15 a minute with 2 or 4 spares, and 45 with 8.
+
 ## Wear
 
 | Option of `age` | What it does | Each of `--years` adds | Survived alone |
@@ -43,10 +67,10 @@ A name has 1 to 16 printable ASCII characters. The tempo is 30 to 300, and the s
 | `--wow PERCENT` | The speed swings at 1.5 Hz, with a fifth as much flutter at 12 Hz | 0.25 | 24% |
 | `--hiss PERCENT` | White noise, whose RMS is this much of the recording level | 1 | 40% |
 | `--stretch PERCENT` | The tape gets longer, unevenly, and so plays slower | 0.5 | 36% |
-| `--dropouts N` | The signal vanishes for 5 to 50 ms, about N times in each minute of the sound that's left. So 150 gives about 140 a minute, and 6,000 about 1,600 | | Each costs the blocks that it hits |
+| `--dropouts N` | The signal vanishes for 5 to 50 ms, about N times in each minute of the sound that's left. So 150 gives about 140 a minute, and 6,000 about 1,600 | | Each costs the blocks that it hits, unless there are spares |
 | `--invert` | The polarity is reversed | | Always |
 
-Together, 40 years are survivable. Those figures are the highest levels at which `survey` lost none of 65,535 blocks. `tmp/cassette survey` tries 200 blocks, and charts each fault like this:
+Together, 40 years are survivable. Those figures are the highest levels at which `survey` lost none of 65,535 blocks, without spares. `tmp/cassette survey` tries 200 blocks, and charts each fault like this:
 
     Years in a drawer (wow, hiss and stretch together): nothing lost up to 40 years
           10 years  ########################################  200
@@ -61,36 +85,38 @@ Together, 40 years are survivable. Those figures are the highest levels at which
          100 years  ........................................  0
 
 ## How it works
-A tape is mono 16-bit PCM at 44,100 Hz, and carries 2,205 bits a second. Each pattern travels in a 64-byte block with its number, the recording's block count and id, and a CRC-32 (src/block.stet). Every block has its own lead-in, which no data can imitate (src/framing.stet).
+A tape is mono 16-bit PCM at 44,100 Hz, and carries 2,205 bits a second. Each pattern travels in a 64-byte block with its number, the recording's block count and id, and a CRC-32 (src/block.stet). Every block has its own lead-in, which no data can imitate (src/framing.stet). A spare has the same size, lead-in and check (src/spare.stet), and holds a Reed-Solomon sum of its group's patterns (src/parity.stet).
 
-The reader filters out hiss and any offset, and times the gaps between zero crossings to a fraction of a sample (src/crossings.stet). A clock locks on to a lead-in whose bits are 15 to 29 samples long, where 20 were recorded, and then corrects its phase and speed at every crossing (src/clock.stet). The good blocks are put in order by their numbers, and those that never turn up are the lost ones (src/tally.stet).
+The reader filters out hiss and any offset, and times the gaps between zero crossings to a fraction of a sample (src/crossings.stet). A clock locks on to a lead-in whose bits are 15 to 29 samples long, where 20 were recorded, and then corrects its phase and speed at every crossing (src/clock.stet). The good blocks are put in order by their numbers, and those that never turn up or get rebuilt are the lost ones (src/tally.stet). A spare waits in the place of a missing block until its group has enough (src/rebuilder.stet).
 
 ## Speed
 These are for an hour of tape (12,722 patterns, and 318 to 389 MB) in the page cache, on four shared cores of an x86-64 server with AVX-512. `slow/load.sh tmp/main` measures them.
 
 | Command | Time | Memory |
 |-|-|-|
-| `read`, clean or 20 years old | 0.05 s | 4.3 MB |
+| `read`, clean or 20 years old | 0.05 s | 4.4 MB |
 | `read`, 45 years old with dropouts | 0.06 s | 5.2 MB |
+| `read`, with 8 blocks of every group to rebuild (test/long_tapes.sh) | 0.3 s | 4.4 MB |
 | `record` | 0.23 s | 4.6 MB |
 | `age` | 0.3 s | 4.4 MB |
 
-`record` and `age` mostly wait for the disk. With its blocks in order, a minute or a full tape is read in the same memory as an hour, to within about 0.1 MB. Each core after the first takes about 0.45 MB of that, and `STET_CORES=1` keeps any command to one. A gap adds 65 bytes for each block of the recording, which is 4.3 MB for a full tape. A pipe is read on one core, in about 0.2 s and 2.8 MB.
+`record` and `age` mostly wait for the disk. With its blocks in order, a minute or a full tape is read in the same memory as an hour, to within about 0.1 MB. Each core after the first takes about 0.45 MB of that, and `STET_CORES=1` keeps any command to one. A gap that outlasts its own group adds 54 bytes for each block of the recording, which is 3.5 MB for a full tape, with or without spares. A pipe is read on one core, in about 0.2 s and 3 MB.
 
 Each crossing's meaning depends on the one before, but the clock soon forgets how it started. So it runs in 16 lanes of a vector (src/lanes.stet), and a file is read in sections on up to eight cores (src/sections.stet). Each lane or section starts from a guess, and its result is used only from where its state equals the true one. A bad guess costs time, and changes no answer.
 
 ## What's proved, and what's tested
-The reader's proofs compare it with a *plain reader*, which takes one sample, one crossing and one bit at a time (`blocks_from` in src/reader.stet). They hold for any sound. The lemmas are in src/proofs/.
+The reader's proofs compare it with a *plain reader*, which takes one sample, one crossing and one bit at a time (`blocks_from` in src/reader.stet). They hold for any sound, and treat a spare as they do a block. The lemmas are in src/proofs/.
 
 Proved:
-- **Blocks.** A block's 64 bytes decode to just what was put in them. They're accepted only if their CRC-32 is right, and a change to any one byte of a good block is always caught.
-- **Recording.** Each pattern is recorded once, in order, numbered from 1 and with the right count. Every sample of a block is the biphase-mark code of the framing's bits, and those never have nine zeros in a row in a block's body. The WAV header, the silent leaders and the flip between two blocks are only tested.
+- **Blocks.** A block's 64 bytes decode to just what was put in them. They're accepted only if their CRC-32 is right, and a change to any one byte of a good block is always caught. The same goes for a spare, and neither is taken for the other.
+- **Recording.** Each pattern is recorded once, in order, numbered from 1 and with the right count. Each group's N spares follow it at once, in order. Every sample of a block or a spare is the biphase-mark code of the framing's bits, and those never have nine zeros in a row in a block's body. The WAV header, the silent leaders and the flip between two blocks are only tested.
 - **Framing.** Once a block's bits are read right, its frame is found as it went in, whatever bits came before or after. Blocks in a row give their own frames, in order, and no others.
-- **Reading.** The reader gives exactly the plain reader's blocks, however the sound is cut into pieces and whatever the lanes guess. Those are just the frames that the block decoder accepts.
+- **Reading.** The reader gives exactly the plain reader's blocks, however the sound is cut into pieces and whatever the lanes guess. Those are just the frames that the decoder accepts as a block or a spare.
 - **Sections.** A bookmark has all of the plain reader's state, and joined sections give the plain reader's blocks for the samples that they played, whatever they guessed. That they play the file's own samples, each once and in order, is only tested.
 - **Polarity.** Inverting a tape's samples changes none of the blocks that are read from it. That `age --invert` does just that is only tested.
-- **No panic.** No sound makes the filter, the clock, the framer or the block decoder panic, and the framer always has room. That leaves out the WAV header, the sections and the printing.
-- **Accounting.** The first 99 recordings are numbered by their first good blocks. Each block that's given back is the first good copy of its number in the chosen recording, and the numbers only rise. A number counts as lost only when the tape has ended with no good copy of it. `read` exits with 0 only if the reading is perfect, which it isn't if a block is missing, if there are none, or if there's another recording and none was chosen. It's only tested that every good block reaches this count, that the count is finished when the tape ends, that the text is right, and that a perfect reading does exit with 0.
+- **No panic.** No sound makes the filter, the clock, the framer or the decoder panic, and the framer always has room. That leaves out the WAV header, the sections, rebuilding and the printing.
+- **Accounting.** The first 99 recordings are numbered by their first good blocks or spares. Each block that's given back is the first good copy of its number in the chosen recording, if one has been heard by then, and the numbers only rise. A number counts as lost only when the tape has ended with no good copy of it, so spares never cost a good block. `read` exits with 0 only if the reading is perfect, which it isn't if a block is missing, if there are none, or if there's another recording and none was chosen. It's only tested that every good block reaches this count, that the count is finished when the tape ends, that the text is right, and that a perfect reading does exit with 0.
+- **Rebuilding.** A pattern that's given back, rebuilt or not, is the one that was saved, so long as the blocks and spares that passed their check with its recording's id and its group are as they were recorded. Nothing else on the tape matters. No block with a good copy is reported as rebuilt. That a group with enough does get rebuilt is only tested.
 - **Outputs.** Files are written in only one way, and only after the check that the output isn't the input that the command opens. That the check knows a file through a link or a redirection is only tested.
 - **A better reading.** A reading that isn't perfect gives up on its save, unless its last look at the `-o` file found nothing to replace. That the look is right, and that giving up leaves the file alone, are only tested. The look can't see a file that another program saves in the moment after it.
 - **Memory.** Turning samples into blocks never allocates. Reading the file, starting a section, keeping the blocks after a gap and printing do, so the whole program's memory is only tested.
@@ -103,10 +129,11 @@ Checked on every read of a file, with a panic if it fails:
 Only tested:
 - Tapes that are clean or up to 20 years old give back exactly what was saved, up to a full tape.
 - After silence, noise, a stray tone, a cut or a splice, the clock locks on again, and the next good block is found.
+- A group comes back as soon as it has enough good blocks and spares, however the tape is spliced, and the report agrees with a plain model. The code's weights are tried for all 735,470 ways that spares can stand in for blocks.
 - Heavy wear gives no wrong pattern. That rests on the CRC-32, which random damage passes about once in four billion tries, and which doesn't stop forgery.
 - A crossing is timed to the exact tick. The wear and the printed text each agree with a plain version. A set of tapes and readings is byte for byte what it was before the program was tuned.
 - The wear model, the text format and the WAV files are as described here.
-- An hour reads in under 2 seconds, and a full tape in proportion, from a pipe or a file. Neither takes over a quarter of a megabyte more memory than a minute does on one core, plus under half a megabyte for each further core. With its first block moved to the end, a full tape takes under 5 MB more. That test needs Linux and 1.7 GB of temporary files, and fails without them.
+- An hour reads in under 2 seconds, and a full tape in proportion, from a pipe or a file. Neither takes over a quarter of a megabyte more memory than a minute does on one core, plus under half a megabyte for each further core. With its first block moved to the end, or with every group one short, a full tape takes under 5 MB more. The hour's limit holds with 8 blocks of every group to rebuild. That test needs Linux and 2.6 GB of temporary files, and fails without them.
 - An output file is replaced whole or not at all, even if the power fails, and never if it's the input, whether by name, by a link or by a redirection.
 - A reading that exits with 1 keeps a file that has anything in it, even if the disk fails, or the file was saved while the tape played.
 - `read` hears all of its input, and `age` refuses what it should, for header sizes that are 0, halved, a byte or two off, or left open.
