@@ -6,8 +6,6 @@ must only panic explicitly
 
 part proofs/parity
 
-import arrays
-
 pub const group_size = 16
 pub const max_spares = 8
 pub const shard_size = 52
@@ -187,5 +185,7 @@ pub fn solve(given: [Equation; group_size]) -> Shards {
     identity_picks(rows, shards)
   }
 
-  arrays.map(rows, row => row.sum)
+  var solved = [blank; group_size]
+  for at in 0..group_size { solved[at] = rows[at].sum }
+  solved
 }
