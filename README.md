@@ -116,7 +116,7 @@ Proved:
 - **Polarity.** Inverting a tape's samples changes none of the blocks that are read from it. That `age --invert` does just that is only tested.
 - **No panic.** No sound makes the filter, the clock, the framer or the decoder panic, and the framer always has room. That leaves out the WAV header, the sections, rebuilding and the printing.
 - **Accounting.** The first 99 recordings are numbered by their first good blocks or spares. Each block that's given back is the first good copy of its number in the chosen recording, if one has been heard by then, and the numbers only rise. A number counts as lost only when the tape has ended with no good copy of it, so spares never cost a good block. `read` exits with 0 only if the reading is perfect, which it isn't if a block is missing, if there are none, or if there's another recording and none was chosen. It's only tested that every good block reaches this count, that the count is finished when the tape ends, that the text is right, and that a perfect reading does exit with 0.
-- **Rebuilding.** A pattern that's given back, rebuilt or not, is the one that was saved, so long as the blocks and spares that passed their check with its recording's id and its group are as they were recorded. Nothing else on the tape matters. No block with a good copy is reported as rebuilt. That a group with enough does get rebuilt is only tested.
+- **Rebuilding.** A pattern that's given back, rebuilt or not, is the one that was saved, so long as the blocks and spares that passed their check with its recording's id and its group are as they were recorded. Nothing else on the tape matters. No block with a good copy is listed as rebuilt. That a group with enough does get rebuilt, the weakest group's figure and the report's text are only tested.
 - **Outputs.** Files are written in only one way, and only after the check that the output isn't the input that the command opens. That the check knows a file through a link or a redirection is only tested.
 - **A better reading.** A reading that isn't perfect gives up on its save, unless its last look at the `-o` file found nothing to replace. That the look is right, and that giving up leaves the file alone, are only tested. The look can't see a file that another program saves in the moment after it.
 - **Memory.** Turning samples into blocks never allocates. Reading the file, starting a section, keeping the blocks after a gap and printing do, so the whole program's memory is only tested.

@@ -263,6 +263,15 @@ pub fn Tally.is_rebuilt(self, number: Number) -> Bool {
 
 // Returns the first run of rebuilt blocks that are above this number.
 pub fn Tally.rebuilt_after(self, number: Size) -> Gap? {
+  // The run is all rebuilt, it's as long as it can be, and none comes before it.
+  claim if result is some(Gap { first, last }) {
+    number < first
+      and (every one in first..last + 1 { @is_rebuilt(one) })
+      and (last >= @last or not @is_rebuilt(last + 1))
+  }
+
+  claim every one in number + 1..(result?.first else @last + 1) { not @is_rebuilt(one) }
+
   for first in number + 1..@last + 1 {
     if @is_rebuilt(first) {
       var last = first
