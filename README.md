@@ -133,7 +133,7 @@ Only tested:
 - Heavy wear gives no wrong pattern. That rests on the CRC-32, which random damage passes about once in four billion tries, and which doesn't stop forgery.
 - A crossing is timed to the exact tick. The wear and the printed text each agree with a plain version. A set of tapes and readings is byte for byte what it was before the program was tuned.
 - The wear model, the text format and the WAV files are as described here.
-- An hour reads in under 2 seconds, and a full tape in proportion, from a pipe or a file. Neither takes over a quarter of a megabyte more memory than a minute does on one core, plus under half a megabyte for each further core. With its first block moved to the end, or with every group one short, a full tape takes under 5 MB more. The hour's limit holds with 8 blocks of every group to rebuild. That test needs Linux and 2.6 GB of temporary files, and fails without them.
+- An hour reads in under 2 seconds, and a full tape in proportion, from a pipe or a file. Neither takes over a quarter of a megabyte more memory than a minute does on one core, plus under half a megabyte for each further core. With its first block moved to the end, a full tape takes under 5 MB more. The hour's limit holds with 8 blocks of every group to rebuild. That test needs Linux and 1.7 GB of temporary files, and fails without them. `slow/one_short.sh tmp/main`, which is run by hand, checks the 5 MB with every group one short.
 - An output file is replaced whole or not at all, even if the power fails, and never if it's the input, whether by name, by a link or by a redirection.
 - A reading that exits with 1 keeps a file that has anything in it, even if the disk fails, or the file was saved while the tape played.
 - `read` hears all of its input, and `age` refuses what it should, for header sizes that are 0, halved, a byte or two off, or left open.

@@ -1,5 +1,6 @@
 # Sends long tapes through the built program, $PROGRAM, in pipes and files, and checks the reader's
-# time and memory. optimized.sh runs it. It needs Linux's /proc, and 2.6 GB of temporary files.
+# time and memory. optimized.sh runs it. It needs Linux's /proc, and 1.7 GB of temporary files.
+# slow/one_short.sh runs it with one more tape, which would take the whole over a minute.
 set -e
 set -u
 
@@ -171,7 +172,7 @@ for count in $minute $hour $full; do
   [ $count != $full ] || check_with_a_gap
   rm tape.wav
   [ $count != $hour ] || check_with_8_to_rebuild
-  [ $count != $full ] || check_one_short
+  [ $count != $full ] || [ "${1:-}" != one_short ] || check_one_short
   rebuilt=
   rm -f tape.wav
 done
