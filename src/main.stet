@@ -114,23 +114,32 @@ fn read_patterns(take input: io.Reader) -> List<Pattern> {
   parser.finish()
 }
 
+fn write_tape(
+  patterns: [Pattern],
+  spares: spare.Count,
+  edit tape: Output,
+  add: fn([u8]) fails io.Error,
+) {
+  require 1 <= patterns.size <= block.max_count
+
+  tape.write(wav.header(recorder.sample_count(patterns.size, spares)))
+  recorder.record(patterns, spares, sound => {
+    tape.write(sound)
+    tape.pass_on(add)
+  })
+}
+
 fn record(input: Path?, out: Path?, spares: spare.Count) {
   refuse_to_overwrite(input, out)
   patterns = read_patterns(io.reader_or_stdin(input)) catch notation.Mistake(e) {
     fail Refusal { message: "line {e.line_number}: {e.problem.message}" }
   }
 
-  count = block.Number.of(patterns.size) else fail Refusal {
-    message: "a tape holds 1 to 65,535 patterns, not {patterns.size.with_commas()}",
+  if block.Number.of(patterns.size) is none {
+    fail Refusal { message: "a tape holds 1 to 65,535 patterns, not {patterns.size.with_commas()}" }
   }
 
-  output.save_or_print(out, (edit tape, add) => {
-    tape.write(wav.header(recorder.sample_count(count, spares)))
-    recorder.record(patterns, spares, sound => {
-      tape.write(sound)
-      tape.pass_on(add)
-    })
-  })
+  output.save_or_print(out, (edit tape, add) => write_tape(patterns, spares, edit tape, add))
 }
 
 fn Age.faults(self) -> Wear {
@@ -282,29 +291,43 @@ fn read_on_cores(tape: wav.Stored, edit tally: Tally, edit text: Output) {
   tally = done.tally
 }
 
-fn give_back_all(edit tape: wav.Source, edit tally: Tally, out: Path?) {
+fn give_back_all(
+  edit tape: wav.Source,
+  edit tally: Tally,
+  edit text: Output,
+  add: fn([u8]) fails io.Error,
+) {
+  is_whole = if tape.stored(limit: none) is some(stored)
+      and stored.sample_count > sections.min_size
+      and not text.is_held() {
+    read_on_cores(stored, edit tally, edit text)
+    stored.is_whole
+  } else {
+    read_in_order(edit tape, edit tally, edit text, add)
+  }
+
+  if not is_whole { io.print_error(cut_short) }
+  tally.end()
+  give_back(edit tally, edit text, (edit held) => held.spill(add))
+}
+
+// Failing leaves the old file as it was.
+fn check_worth_saving(tally: Tally, unfinished: Output, out: Path?) {
+  if tally.recovered == 0 { fail Unsaved.no_patterns }
+  if not tally.is_perfect() and unfinished.would_replace(out) { fail Unsaved.kept_old_file }
+}
+
+fn save_patterns(edit tape: wav.Source, edit tally: Tally, out: Path?) {
   output.save_or_print(out, (edit text, add) => {
     // A reading that isn't perfect goes on to be saved only if there was nothing to replace.
     claim if succeeds {
       tally.is_perfect() or last Output.would_replace(_, out) returned false
     }
 
-    is_whole = if tape.stored(limit: none) is some(stored)
-        and stored.sample_count > sections.min_size
-        and not text.is_held() {
-      read_on_cores(stored, edit tally, edit text)
-      stored.is_whole
-    } else {
-      read_in_order(edit tape, edit tally, edit text, add)
-    }
+    give_back_all(edit tape, edit tally, edit text, add)
 
-    if not is_whole { io.print_error(cut_short) }
-    tally.end()
-    give_back(edit tally, edit text, (edit held) => held.spill(add))
-
-    // Failing leaves the old file as it was. That's looked at last, as a tape can take hours.
-    if tally.recovered == 0 { fail Unsaved.no_patterns }
-    if not tally.is_perfect() and text.would_replace(out) { fail Unsaved.kept_old_file }
+    // The old file is looked at last, as a tape can take hours.
+    check_worth_saving(tally, text, out)
   })
 }
 
@@ -316,13 +339,8 @@ fn report_other_recordings(tally: Tally) {
   }
 }
 
-// Returns the exit code, which is 0 only if nothing was left behind.
-fn read(input: Path?, out: Path?, choice: Choice?) -> u8 {
-  claim if succeeds { result != 0 or last Tally.is_perfect returned true }
-
-  refuse_to_overwrite(input, out)
-  var tape = wav.open(input), tally = Tally(choice), unsaved: Unsaved? = none
-  give_back_all(edit tape, edit tally, out) catch Unsaved(reason) { unsaved = reason }
+// Ends a reading's report, and returns its exit code.
+fn report(tally: Tally, unsaved: Unsaved?) -> u8 {
   if tally.recordings.is_empty() {
     io.print_error("no block could be read: the tape is blank, or all of its blocks are lost")
     return 1
@@ -342,6 +360,16 @@ fn read(input: Path?, out: Path?, choice: Choice?) -> u8 {
   }
 
   if tally.is_perfect() { 0 } else { 1 }
+}
+
+// Returns the exit code, which is 0 only if nothing was left behind.
+fn read(input: Path?, out: Path?, choice: Choice?) -> u8 {
+  claim if succeeds { result != 0 or last Tally.is_perfect returned true }
+
+  refuse_to_overwrite(input, out)
+  var tape = wav.open(input), tally = Tally(choice), unsaved: Unsaved? = none
+  save_patterns(edit tape, edit tally, out) catch Unsaved(reason) { unsaved = reason }
+  report(tally, unsaved)
 }
 
 // Returns the exit code.
