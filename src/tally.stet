@@ -30,6 +30,8 @@ pub type Tally {
   pub readonly last: Size = 0,  // The number of the last block given back.
   pub readonly recovered: Size = 0,
   pub readonly has_ended: Bool = false,
+  pub readonly is_collecting: Bool,
+  pub readonly collected: List<Pattern> = [],  // If so, this has each pattern that was given back.
   seen: BitSet = empty_set(),  // Has the key of each block and spare that has had a good copy.
   has_spare: Bool = false,
   unheard: BitSet = empty_set(),     // The blocks that were given back before they had a good copy.
@@ -134,7 +136,9 @@ proof fn is_as_saved(heard: [Packet], good: Block, patterns: List<Pattern>) {
 // The first good copy of one of the chosen recording's blocks, on the tape so far.
 spec fn Tally.copy_of(self, number: Int) -> Block? { first_copy(@heard, try @chosen(), number) }
 
-pub fn Tally.new(choice: Choice?) -> Tally { Tally { choice } }
+pub fn Tally.new(choice: Choice?, is_collecting: Bool = false) -> Tally {
+  Tally { choice, is_collecting }
+}
 
 // The number of the recording that's being read.
 pub fn Tally.wanted(self) -> Choice { @choice else 1 }
@@ -237,6 +241,7 @@ pub fn Tally.next(edit self) -> Turn? {
       if not @seen.has(block_key(number)) { @unheard.add(number) }
       @last = number
       @recovered += 1
+      if @is_collecting { @collected.push(saved) }
       return Turn { lost_before, good }
     }
 

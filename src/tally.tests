@@ -164,6 +164,22 @@ test "however spares are spliced, each block comes back as soon as the rule allo
   expect tally.margin() == if has_spare and turns.size == count { margins.min() } else { none }
 }
 
+test "however spares are spliced, a tally that's asked to collects just what comes back" (
+  count: Count,
+  spares: (spare.Count, spare.Count),
+  seed: u32,
+  is_collecting: Bool,
+) {
+  saved = some_blocks(count, seed)
+  tape = spliced(saved, spares, seed)
+  var tally = Tally(none, is_collecting)
+  for arrival in tape { _ = tally.turns_after_packets([arrival]) }
+  tally.end()
+  _ = tally.turns_after([])
+  patterns = model_blocks(saved, tape).map(good => good.pattern)
+  expect tally.collected == if is_collecting { patterns } else { [] }
+}
+
 test "a false spare that rebuilds no pattern costs no good block, and a true one still helps" {
   saved = some_blocks(3)
   [one, two, three, :spare(first), second] = packets_of(saved, 2) else panic("there are five")
