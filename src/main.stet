@@ -23,6 +23,7 @@ type Command =
   | record(patterns: cli.FileOrDash, Record)  // record a file of patterns as a tape
   | age(tape: cli.FileOrDash, Age)  // make a worn copy of a tape
   | read(tape: cli.FileOrDash, Read)  // print a tape's patterns, and report any that are lost
+  | refresh(tape: cli.FileOrDash, Refresh)  // read a worn tape, and record its patterns afresh
   | survey(Survey)  // show how much wear a tape can survive
 
 data Record {
@@ -46,6 +47,12 @@ data Read {
   recording: Choice?,    // which of the tape's recordings to read, if not the first
 }
 
+data Refresh {
+  out: cli.FileOrDash,  // the WAV file to write
+  spares: spare.Count,  // how many spare blocks follow each group of 16 patterns
+  recording: Choice?,   // which of the tape's recordings to copy, if not the first
+}
+
 data Survey {
   blocks: block.Number = 200,  // how many made-up patterns to record
   spares: spare.Count = 0,     // how many spare blocks follow each group of 16 patterns
@@ -63,6 +70,11 @@ Age is cli.Cli {
 }
 
 Read is cli.Cli { out as "-o --out PATTERNS", recording as "--recording N" }
+
+Refresh is cli.Cli {
+  out as "-o --out FRESH", spares as "--spares N", recording as "--recording N"
+}
+
 Survey is cli.Cli { spares as "--spares N" }
 
 // Every output goes through `save_or_print`, and only after it's been told apart from the input.
@@ -216,8 +228,8 @@ fn report_spares(tally: Tally) {
   }
 }
 
-// Prints each pattern whose turn has come. A whole tape's may come at once, so `spill` is called
-// after each.
+// Prints each pattern whose turn has come, unless the tally collects them. A whole tape's may come
+// at once, so `spill` is called after each.
 fn give_back(edit tally: Tally, edit text: Output, spill: fn(edit Output) fails io.Error) {
   // A pattern is printed just when the tally gives its block, and the gap before it is reported.
   claim before notation.write(shown, _) {
@@ -225,7 +237,8 @@ fn give_back(edit tally: Tally, edit text: Output, spill: fn(edit Output) fails 
   }
 
   claim if succeeds {
-    notation.write.calls.size == tally.recovered - old tally.recovered
+    notation.write.calls.size
+        == (if tally.is_collecting { 0 } else { tally.recovered - old tally.recovered })
       and last Tally.next returned none
   }
 
@@ -233,6 +246,7 @@ fn give_back(edit tally: Tally, edit text: Output, spill: fn(edit Output) fails 
 
   while tally.next() is some(turn) {
     report_lost(turn.lost_before)
+    if tally.is_collecting { continue }
     if tally.recovered > 1 { text.write("\n") }
     var page = [u8(0); notation.page_size]
     size = notation.write(turn.good.pattern, edit page)
@@ -331,6 +345,18 @@ fn save_patterns(edit tape: wav.Source, edit tally: Tally, out: Path?) {
   })
 }
 
+// Every block has the count and the id of all the patterns, so recording waits for the tape's end.
+fn save_fresh_tape(edit worn: wav.Source, edit tally: Tally, out: Path?, spares: spare.Count) {
+  output.save_or_print(out, (edit fresh, add) => {
+    give_back_all(edit worn, edit tally, edit fresh, add)
+    check_worth_saving(tally, fresh, out)
+    write_tape(tally.collected, spares, edit fresh, add)
+
+    // Recording takes a while, and a better tape may have been saved meanwhile.
+    check_worth_saving(tally, fresh, out)
+  })
+}
+
 fn report_other_recordings(tally: Tally) {
   for index, other in tally.recordings {
     if index + 1 == tally.wanted() { continue }
@@ -372,12 +398,23 @@ fn read(input: Path?, out: Path?, choice: Choice?) -> u8 {
   report(tally, unsaved)
 }
 
+// Returns the exit code that `read` would.
+fn refresh(input: Path?, out: Path?, choice: Choice?, spares: spare.Count) -> u8 {
+  refuse_to_overwrite(input, out)
+  var worn = wav.open(input), tally = Tally(choice, is_collecting: true), unsaved: Unsaved? = none
+  save_fresh_tape(edit worn, edit tally, out, spares) catch Unsaved(reason) { unsaved = reason }
+  report(tally, unsaved)
+}
+
 // Returns the exit code.
 fn run(command: Command) -> u8 {
   match command {
     :record(patterns, options) => record(patterns.path(), options.out.path(), options.spares)
     :age(tape, options) => age(tape.path(), options.out.path(), options.faults(), options.seed)
     :read(tape, options) => return read(tape.path(), options.out?.path(), options.recording)
+    :refresh(tape, options) => {
+      return refresh(tape.path(), options.out.path(), options.recording, options.spares)
+    }
     :survey(options) => io.write_stdout(survey.report(options.blocks, options.spares, options.seed))
   }
 

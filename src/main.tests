@@ -521,11 +521,12 @@ test "an aged tape has a true header, and reads back" with scenarios {
   })
 }
 
+const intro = "pattern Intro\ntempo 100\nswing 50\nkick  X...x...\n"
+const verse = "pattern Verse\ntempo 104\nswing 58\nkick  X..x\nsnare ..X.\n"
+const outro = "pattern Outro\ntempo 96\nswing 50\ncrash X...\n"
+
 test "a song outlives a reading of its worn tape, and can be recorded again" with scenarios {
   with_tool(() => {
-    intro = "pattern Intro\ntempo 100\nswing 50\nkick  X...x...\n"
-    verse = "pattern Verse\ntempo 104\nswing 58\nkick  X..x\nsnare ..X.\n"
-    outro = "pattern Outro\ntempo 96\nswing 50\ncrash X...\n"
     song = "{intro}\n{verse}\n{outro}"
     losses = "lost block 2\nrecovered 2 of 3, lost 1\n"
     write_file("song", song)
@@ -835,5 +836,121 @@ test "a file with spares is rebuilt on several cores just as a pipe is" with sce
       stdout: patterns,
       stderr: "rebuilt blocks 19 to 20\n{weakest("0 more blocks")}recovered 45 of 45, lost 0\n",
     }
+  })
+}
+
+test "refresh records a worn song afresh, or as much of it as comes back" with scenarios {
+  with_tool(() => {
+    song = "{intro}\n{verse}\n{outro}"
+    write_file("fresh", "Last year's tape\n")
+    _ = with_spares(song, 1)
+    expect run_command("age tape -o worn --dropouts 60 --seed 32") == CommandResult {}
+    expect run_command("refresh worn -o fresh --spares 4")
+      == CommandResult { stderr: "rebuilt block 2\n{weakest("0 more blocks")}{perfect.stderr}" }
+    expect run_command("read fresh")
+      == CommandResult { stdout: song, stderr: weakest("4 more blocks") + perfect.stderr }
+
+    expect run_command("age tape -o worse --dropouts 60 --seed 8") == CommandResult {}
+    expect run_command("refresh worse -o rescued --spares 0")
+      == CommandResult { exit_code: 1, stderr: "lost block 2\nrecovered 2 of 3, lost 1\n" }
+    expect run_command("read rescued")
+      == CommandResult { stdout: "{intro}\n{outro}", stderr: "recovered 2 of 2, lost 0\n" }
+
+    expect bytes_of("fresh").size == 192_404 and bytes_of("fresh") == with_spares(song, 4)
+    expect bytes_of("rescued").size == 67_604
+    expect bytes_of("rescued") == recorded("{intro}\n{outro}")
+  })
+}
+
+test "refresh needs -o and 0 to 8 spares, and writes nothing without them" with scenarios {
+  (options, named) = each(
+    ("-o other", "--spares"),
+    ("--spares 4", "--out"),
+    ("-o other --spares 9", "--spares"),
+    ("-o other --spares=-1", "--spares"),
+    ("-o other --spares 4 --recording 0", "--recording"),
+    ("-o other --spares 4 --recording 100", "--recording"),
+  )
+
+  with_tool(() => {
+    _ = recorded(beats)
+    result = run_command("refresh tape {options}")
+    expect result.exit_code == 2 and result.stdout == "" and result.stderr.contains(named)
+    expect read_file_bytes("other") is none
+  })
+}
+
+test "refresh refuses what read does, and never writes over the worn tape" with scenarios {
+  with_tool(() => {
+    tape = recorded(beats)
+    files = each("tape -o ./tape", "beats -o tape", "missing -o tape", "tape -o no/fresh")
+    result = run_command("refresh {files} --spares 4")
+    expect result.exit_code == 2 and result == run_command("read {files}")
+    expect bytes_of("tape") == tape
+  })
+}
+
+test "however a tape is spliced, refresh reports as read does, and saves what record would" (
+  pieces: List<Piece>,
+  choice: Nth?,
+  spares: spare.Count,
+  old_file: OldFile,
+) with scenarios {
+  set_time_limit(120s)
+  with_tool(() => {
+    write_file("worn", spliced(pieces))
+    if old_file != :missing {
+      write_file("out", if old_file == :filled { "\n" } else { "" })
+    }
+
+    (before, names) = (read_file_bytes("out"), file_names())
+    option = if choice is some(nth) { " --recording {nth}" } else { "" }
+    result = run_command("refresh worn -o out --spares {spares}{option}")
+
+    printed = model_reading(pieces, choice)
+    has_patterns = not printed.stdout.is_empty()
+    is_kept = has_patterns and printed.exit_code == 1 and old_file == :filled
+    if has_patterns and not is_kept {
+      expect bytes_of("out") == with_spares(printed.stdout, spares)
+    } else {
+      expect read_file_bytes("out") == before and file_names() == names
+    }
+
+    expect result == CommandResult {
+      exit_code: printed.exit_code,
+      stderr: if is_kept { printed.stderr + kept } else { printed.stderr },
+    }
+  })
+}
+
+test "a refresh that loses a pattern keeps last year's tape, which still has it" with scenarios {
+  with_tool(() => {
+    last_year = with_spares(beats, 4)
+    write_file("worn", tape_with(sound_at(last_year, [1, 3])))
+    expect run_command("refresh worn -o tape --spares 4")
+      == CommandResult { exit_code: 1, stderr: "lost block 2\nrecovered 2 of 3, lost 1\n{kept}" }
+    expect bytes_of("tape") == last_year
+  })
+}
+
+test "refresh writes no tape if only a spare comes back, even to standard output" with scenarios {
+  with_tool(() => {
+    lone = tape_with(block_of(with_spares(beats, 1), 4))
+    expect run_command("refresh - -o {each("new", "-")} --spares 1", input: lone) == read_tape(lone)
+    expect read_file_bytes("new") is none
+  })
+}
+
+test "refresh takes a file on several cores as it does a pipe, whatever is left of it"
+    with scenarios {
+  with_tool(() => {
+    var tape = with_spares(List.filled(15, beats).join("\n"), 2)
+    tape[start_of(21) + 9000..start_of(each(23, 24))].fill(0)
+    tape.truncate(each(tape.size, start_of(44) + 1))
+    write_file("worn", tape)
+    printed = read_tape(tape)
+    expect run_command("refresh {each("worn", "-")} -o fresh --spares 3", input: tape)
+      == CommandResult { ..printed, stdout: "" }
+    expect bytes_of("fresh") == with_spares(printed.stdout, 3)
   })
 }
