@@ -954,3 +954,41 @@ test "refresh takes a file on several cores as it does a pipe, whatever is left 
     expect bytes_of("fresh") == with_spares(printed.stdout, 3)
   })
 }
+
+test "whatever fails, refresh leaves last year's tape or the whole fresh one" with scenarios {
+  with_tool(() => {
+    _ = recorded(only([1]))
+    check_all_or_nothing("refresh tape -o beats --spares 1")
+  })
+}
+
+test "whatever fails, refresh exits with 0 only if the fresh tape has every pattern"
+    with scenarios {
+  with_tool(() => {
+    (tape, fresh) = (with_spares(only([1, 2]), 1), recorded(only([1, 2])))
+    is_whole = each(true, false)
+    write_file("worn", tape_with(sound_at(tape, if is_whole { [1, 3] } else { [1, 1] })))
+    var exit_code = 0
+    simulate(() => {
+      exit_code = run_command("refresh worn -o beats --spares 0").exit_code
+    })
+
+    if exit_code == 0 { expect bytes_of("beats") == fresh }
+    if not is_whole { expect read_file("beats") == beats }
+  })
+}
+
+test "a partial refresh keeps a whole tape that was saved while it listened" with scenarios {
+  with_tool(() => {
+    tape = recorded(beats)
+    partial = start_command("refresh - -o fresh --spares 0")
+    before = file_names()
+    partial.type_bytes(wav.header(none) + block_of(tape, 1))
+    expect becomes_true(1s, () => file_names() != before)
+    expect run_command("refresh tape -o fresh --spares 0").exit_code == 0
+
+    partial.close_input()
+    expect partial.wait_for_exit(1s) == 1
+    expect bytes_of("fresh") == tape and partial.stderr().ends_with(kept)
+  })
+}

@@ -59,6 +59,21 @@ for name in - /dev/stdout stdout.soft /dev/fd/4 pipe /dev/null; do
   esac
 done
 
+# So it is with a partial refresh, whose tape is the one that the rescued patterns make.
+"$PROGRAM" record rescued -o rescued.wav --spares 2
+for name in whole whole.soft; do
+  expect_exit 1 "$PROGRAM" refresh short.wav -o $name --spares 2
+  expect_text err 'kept the old file'
+  cmp whole "$beats"
+done
+
+expect_exit 1 "$PROGRAM" refresh - -o - --spares 2 < short.wav
+cmp out rescued.wav
+cat pipe > piped &
+expect_exit 1 "$PROGRAM" refresh short.wav -o pipe --spares 2
+wait
+cmp piped rescued.wav
+
 expect_exit 2 "$PROGRAM" record missing -o tape.wav
 expect_text err 'no such file or folder'
 

@@ -51,6 +51,7 @@ check() {
 
 check record "$beats" tape
 check age tape tape
+check 'refresh --spares 0' tape tape
 check read tape "$beats" '>> OUT'
 
 # A device that's both input and output, as a terminal is, holds nothing that could be overwritten.

@@ -15,7 +15,8 @@ truncate -s 64G tape
 ulimit -f $((2 * 1024 * 1024))
 
 failures=0
-for line in 'record patterns' 'age tape' 'age <(cat tape)' 'read tape' 'read <(cat tape)'; do
+for line in 'record patterns' 'age tape' 'age <(cat tape)' 'read tape' 'read <(cat tape)' \
+  'refresh tape --spares 4' 'refresh <(cat tape) --spares 4'; do
   for signal in INT TERM HUP; do
     rm -rf folder
     mkdir folder
