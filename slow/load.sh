@@ -29,3 +29,6 @@ for tape in clean 20 45; do measure 21 read $tape.wav -o $tape.txt; done
 cmp saved clean.txt
 cmp saved 20.txt
 tail -n 1 report
+rm 45.wav
+measure 5 refresh 20.wav --spares 0 -o fresh.wav
+cmp clean.wav fresh.wav

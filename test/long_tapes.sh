@@ -11,6 +11,7 @@ max_kilobytes=6144
 spare_kilobytes=256
 kilobytes_a_core=480  # for the buffers of each core after the first
 waiting_kilobytes=$((5000000 / 1024))  # for the patterns after a gap
+record_kilobytes=2560 record_bytes_a_pattern=80  # a little under what `record` takes
 rebuilt=  # the report's lines about spares
 
 fail() {
@@ -66,6 +67,14 @@ from_a_file_to_a_named_pipe() {
   STET_CORES=$cores "$PROGRAM" read tape.wav -o pipe 2>&3 &
 }
 
+# Writes `found` once it has printed a tape that's just like the clean one that it read.
+refreshing() {
+  rm -f pipe
+  mkfifo pipe
+  { head -c "$(wc -c < tape.wav)" | cmp - tape.wav && cp saved found; } < pipe 3>&- &
+  STET_CORES=$cores "$PROGRAM" refresh tape.wav -o - --spares 0 > pipe 2>&3 &
+}
+
 # Prints the middle one of the runs' figures in this column.
 median() { cut -d ' ' -f "$1" runs | sort -n | sed -n "$(($(wc -l < runs) / 2 + 1))p"; }
 
@@ -94,6 +103,12 @@ check() {
   if [ $count = $full ]; then
     [ "$peak" -le $(($(cat "$way.$cores.$hour") + spare_kilobytes)) ] || fail "an hour takes less"
   fi
+}
+
+check_refresh() {
+  time_runs refreshing 4 1
+  allowed=$(($(cat "from_a_file.4.$count") + record_kilobytes + count * record_bytes_a_pattern / 1024))
+  [ "$peak" -le $allowed ] || fail "read and record together take less"
 }
 
 # Moves block 1 to the tape's end, so that every other block has to wait for it.
@@ -169,6 +184,7 @@ for count in $minute $hour $full; do
     check $way 1
     check $way 4
   done
+  check_refresh
   [ $count != $full ] || check_with_a_gap
   rm tape.wav
   [ $count != $hour ] || check_with_8_to_rebuild
