@@ -133,6 +133,8 @@ fn write_tape(
   add: fn([u8]) fails io.Error,
 ) {
   require 1 <= patterns.size <= block.max_count
+  claim if succeeds { recorder.record(patterns, spares) returned _ }
+  claim recorder.record.calls.size <= 1
 
   tape.write(wav.header(recorder.sample_count(patterns.size, spares)))
   recorder.record(patterns, spares, sound => {
@@ -348,6 +350,27 @@ fn save_patterns(edit tape: wav.Source, edit tally: Tally, out: Path?) {
 // Every block has the count and the id of all the patterns, so recording waits for the tape's end.
 fn save_fresh_tape(edit worn: wav.Source, edit tally: Tally, out: Path?, spares: spare.Count) {
   output.save_or_print(out, (edit fresh, add) => {
+    // The tape that's saved is recorded once, from what came back, with the spares asked for.
+    claim if succeeds {
+      write_tape.calls.size == 1 and write_tape(tally.collected, spares) returned _
+    }
+
+    // After a perfect reading, it has every pattern of the chosen recording, as first saved.
+    claim if succeeds and tally.is_perfect() {
+      every saved: List<Pattern> {
+        if tally.was_saved_as(saved) { tally.collected == saved }
+      }
+    }
+
+    // After any other, it goes on to be saved only if there was nothing to replace by then.
+    claim if succeeds and not tally.is_perfect() {
+      last Output.would_replace(_, out) returned false
+    }
+
+    claim if succeeds and not tally.is_perfect() {
+      after write_tape returned _ { Output.would_replace(_, out) returned false }
+    }
+
     give_back_all(edit worn, edit tally, edit fresh, add)
     check_worth_saving(tally, fresh, out)
     write_tape(tally.collected, spares, edit fresh, add)
@@ -400,6 +423,8 @@ fn read(input: Path?, out: Path?, choice: Choice?) -> u8 {
 
 // Returns the exit code that `read` would.
 fn refresh(input: Path?, out: Path?, choice: Choice?, spares: spare.Count) -> u8 {
+  claim if succeeds { result != 0 or last Tally.is_perfect returned true }
+
   refuse_to_overwrite(input, out)
   var worn = wav.open(input), tally = Tally(choice, is_collecting: true), unsaved: Unsaved? = none
   save_fresh_tape(edit worn, edit tally, out, spares) catch Unsaved(reason) { unsaved = reason }

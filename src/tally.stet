@@ -64,6 +64,14 @@ pub type Tally {
       if are_true_of(@heard, @chosen(), group, shards) { @early[group].is_true_of(shards) }
     }
   }
+  // What's collected is all that was given back. If none was skipped, it's what was saved, in
+  // order.
+  claim @collected.size == if @is_collecting { @recovered } else { 0 }
+  claim every patterns: List<Pattern> {
+    if @recovered == @last and is_all_made_from(@heard, @chosen(), patterns) {
+      every at in 0..@collected.size { @collected[at] == patterns[at] }
+    }
+  }
 
 // A set has room for a full tape from the start, so that a long tape takes no more memory.
 fn empty_set() -> BitSet {
@@ -116,6 +124,13 @@ spec fn is_made_from(heard: [Packet], good: Block, patterns: List<Pattern>) -> B
   }
 }
 
+// The same, of all that was heard of a recording.
+spec fn is_all_made_from(heard: [Packet], recording: Recording?, patterns: List<Pattern>) -> Bool {
+  patterns.size == recording?.count and every one in heard {
+    if one.recording() == recording { one.is_made_from(patterns) }
+  }
+}
+
 proof fn is_as_saved(heard: [Packet], good: Block, patterns: List<Pattern>) {
   require is_made_from(heard, good, patterns)
 
@@ -135,6 +150,11 @@ proof fn is_as_saved(heard: [Packet], good: Block, patterns: List<Pattern>) {
 
 // The first good copy of one of the chosen recording's blocks, on the tape so far.
 spec fn Tally.copy_of(self, number: Int) -> Block? { first_copy(@heard, try @chosen(), number) }
+
+// Whether the chosen recording's good blocks and spares are as `record` made them from these.
+pub spec fn Tally.was_saved_as(self, patterns: List<Pattern>) -> Bool {
+  is_all_made_from(@heard, @chosen(), patterns)
+}
 
 pub fn Tally.new(choice: Choice?, is_collecting: Bool = false) -> Tally {
   Tally { choice, is_collecting }
@@ -194,6 +214,12 @@ pub fn Tally.end(edit self) { @has_ended = true }
 // Returns the next block to give back, if it's known yet.
 pub fn Tally.next(edit self) -> Turn? {
   claim @heard == old @heard and @has_ended == old @has_ended
+  claim if @is_collecting and result is some(Turn { good, .. }) {
+    @collected == old @collected + [good.pattern]
+  } else {
+    @collected == old @collected
+  }
+
   claim if result is some(Turn { lost_before, good }) {
     (good == @copy_of(@last) or @copy_of(@last) is none)
       and good.recording == @chosen()
@@ -313,6 +339,11 @@ pub fn Tally.is_perfect(self) -> Bool {
   // Nor is one that has a block of another recording, unless the user chose between them.
   claim if result and @choice is none {
     every good in @heard { good.recording() == @chosen() }
+  }
+
+  // A perfect reading has collected every pattern, just as it was saved.
+  claim every patterns: List<Pattern> {
+    if result and @is_collecting and @was_saved_as(patterns) { @collected == patterns }
   }
 
   @chosen()?.count == @recovered and (@choice is not none or @recordings.size == 1)
