@@ -23,7 +23,7 @@ If there's no Nth recording, `read` lists those that it found, and saves nothing
 
 `read` listens to the end of its input, whatever the WAV header's sizes say, so two WAVs joined by `cat` are one tape. `age` refuses a file that's shorter than its header says, or that goes on past both the sound and the whole file as the header measures them. It copies one whose data size is 0 to its end.
 
-The exit code is 0 if all went well, and 2 for a bad option, a bad file or a failed write. It's 1 if `read` left something behind: a block of the chosen recording is lost, that recording isn't there, or the tape has another and `--recording` wasn't given. Such a reading leaves an `-o` file that has anything in it as it was. A new name, an empty file, a pipe or a device gets the rescued patterns.
+The exit code is 0 if all went well, and 2 for a bad option, a bad file or a failed write. It's 1 if `read` or `refresh` left something behind: a block of the chosen recording is lost, that recording isn't there, or the tape has another and `--recording` wasn't given. Such a reading leaves an `-o` file that has anything in it as it was. A new name, an empty file, a pipe or a device gets the rescued patterns.
 
 ## Patterns
 
@@ -47,7 +47,7 @@ A name has 1 to 16 printable ASCII characters. The tempo is 30 to 300, and the s
     the weakest group could lose 0 more blocks
     recovered 18 of 18, lost 0
 
-The rebuilt blocks are those that came back with no good copy anywhere on the tape, and they count as recovered. The weakest group is reported if nothing is lost and the recording has a good spare. When that nears 0, record afresh. A spare counts once, wherever it lies, and copies of the same patterns share their spares, whatever their N.
+The rebuilt blocks are those that came back with no good copy anywhere on the tape, and they count as recovered. The weakest group is reported if nothing is lost and the recording has a good spare. When that nears 0, [refresh the tape](#refreshing-a-tape). A spare counts once, wherever it lies, and copies of the same patterns share their spares, whatever their N.
 
 This is for an hour's patterns (12,722) after 20 years:
 
@@ -59,6 +59,21 @@ This is for an hour's patterns (12,722) after 20 years:
 | 8 | 90 minutes (50% more) | 10 | 0 | 0 | 44 |
 
 Dropouts fall at random, so no rate is sure. "Survived" means that nothing was lost up to that rate with seeds 1 to 3, at 1 to 5, 10, 15 and 20 a minute. The losses are for seed 1. A shorter tape has fewer groups to be unlucky: `survey --spares N` charts 200 patterns, and loses none up to 15 a minute with 2 or 4 spares, and 45 with 8.
+
+## Refreshing a tape
+`refresh` reads a worn tape as `read` does, and records the patterns that came back, rebuilt ones included, as `record` would:
+
+    $ tmp/cassette age tmp/song.wav -o tmp/worn.wav --dropouts 40 --seed 606
+    $ tmp/cassette refresh tmp/worn.wav -o tmp/fresh.wav --spares 4
+    rebuilt block 8
+    rebuilt block 14
+    rebuilt blocks 17 to 18
+    the weakest group could lose 0 more blocks
+    recovered 18 of 18, lost 0
+
+`-o` and `--spares` are both required, and `--recording N` chooses the one recording to copy. The report and the exit code are those of `read` on the worn tape, so 0 means that the fresh tape has every pattern. If some are lost, the others are recorded, numbered afresh from 1, and the fresh tape shows no sign of the loss. If none comes back, no tape is written.
+
+A `refresh` that exits with 0 replaces a file that's already there, unless that's the worn tape itself, which is refused. One that exits with 1 keeps a file that has anything in it, as `read` does, since last year's tape may still have what's now lost. Give `-o` a new name to save what was rescued.
 
 ## Wear
 
@@ -99,8 +114,9 @@ These are for an hour of tape (12,722 patterns, and 318 to 389 MB) in the page c
 | `read`, with 8 blocks of every group to rebuild (test/long_tapes.sh) | 0.3 s | 4.4 MB |
 | `record` | 0.23 s | 4.6 MB |
 | `age` | 0.3 s | 4.4 MB |
+| `refresh`, 20 years old | 0.33 s | 6.2 MB |
 
-`record` and `age` mostly wait for the disk. With its blocks in order, a minute or a full tape is read in the same memory as an hour, to within about 0.1 MB. Each core after the first takes about 0.45 MB of that, and `STET_CORES=1` keeps any command to one. A gap that outlasts its own group adds 54 bytes for each block of the recording, which is 3.5 MB for a full tape, with or without spares. A pipe is read on one core, in about 0.2 s and 3 MB.
+`record`, `age` and `refresh` mostly wait for the disk. `refresh` holds all of the patterns, as `record` does, so a full tape takes it 10 MB. With its blocks in order, a minute or a full tape is read in the same memory as an hour, to within about 0.1 MB. Each core after the first takes about 0.45 MB of that, and `STET_CORES=1` keeps any command to one. A gap that outlasts its own group adds 54 bytes for each block of the recording, which is 3.5 MB for a full tape, with or without spares. A pipe is read on one core, in about 0.2 s and 3 MB.
 
 Each crossing's meaning depends on the one before, but the clock soon forgets how it started. So it runs in 16 lanes of a vector (src/lanes.stet), and a file is read in sections on up to eight cores (src/sections.stet). Each lane or section starts from a guess, and its result is used only from where its state equals the true one. A bad guess costs time, and changes no answer.
 
@@ -117,8 +133,9 @@ Proved:
 - **No panic.** No sound makes the filter, the clock, the framer or the decoder panic, and the framer always has room. That leaves out the WAV header, the sections, rebuilding and the printing.
 - **Accounting.** The first 99 recordings are numbered by their first good blocks or spares. Each block that's given back is the first good copy of its number in the chosen recording, if one has been heard by then, and the numbers only rise. A number counts as lost only when the tape has ended with no good copy of it, so spares never cost a good block. `read` exits with 0 only if the reading is perfect, which it isn't if a block is missing, if there are none, or if there's another recording and none was chosen. It's only tested that every good block reaches this count, that the count is finished when the tape ends, that the text is right, and that a perfect reading does exit with 0.
 - **Rebuilding.** A pattern that's given back, rebuilt or not, is the one that was saved, so long as the blocks and spares that passed their check with its recording's id and its group are as they were recorded. Nothing else on the tape matters. No block with a good copy is listed as rebuilt. That a group with enough does get rebuilt, the weakest group's figure and the report's text are only tested.
+- **Refreshing.** The recorder is run once, on just the patterns that were given back, in order, with the spares asked for. `refresh` exits with 0 only if the reading is perfect. Those patterns are then all of the chosen recording's, just as they were saved, so long as the blocks and spares that passed their check with its id are as they were recorded. That the options reach the recorder, that the file is byte for byte the one that `read` and then `record` make, and that it has been saved when `refresh` exits with 0, are only tested.
 - **Outputs.** Files are written in only one way, and only after the check that the output isn't the input that the command opens. That the check knows a file through a link or a redirection is only tested.
-- **A better reading.** A reading that isn't perfect gives up on its save, unless its last look at the `-o` file found nothing to replace. That the look is right, and that giving up leaves the file alone, are only tested. The look can't see a file that another program saves in the moment after it.
+- **A better reading.** A reading that isn't perfect gives up on its save, unless its last look at the `-o` file found nothing to replace. `refresh` takes that look after it has recorded. That the look is right, and that giving up leaves the file alone, are only tested. The look can't see a file that another program saves in the moment after it.
 - **Memory.** Turning samples into blocks never allocates. Reading the file, starting a section, keeping the blocks after a gap and printing do, so the whole program's memory is only tested.
 
 The plain reader shares two pieces with the real one, so the proofs don't say that these are any good: the clock's rule for one crossing, and where between two samples a crossing falls. That's why getting the right bits off a tape is only tested.
@@ -134,6 +151,7 @@ Only tested:
 - A crossing is timed to the exact tick. The wear and the printed text each agree with a plain version. A set of tapes and readings is byte for byte what it was before the program was tuned.
 - The wear model, the text format and the WAV files are as described here.
 - An hour reads in under 2 seconds, and a full tape in proportion, from a pipe or a file. Neither takes over a quarter of a megabyte more memory than a minute does on one core, plus under half a megabyte for each further core. With its first block moved to the end, a full tape takes under 5 MB more. The hour's limit holds with 8 blocks of every group to rebuild. That test needs Linux and 1.7 GB of temporary files, and fails without them. `slow/one_short.sh tmp/main`, which is run by hand, checks the 5 MB with every group one short.
+- However a tape is spliced, `refresh` reports and exits as `read` does. It copies a clean minute, hour or full tape byte for byte, within the time limit of `read`, and in no more memory than `read` and `record` take together.
 - An output file is replaced whole or not at all, even if the power fails, and never if it's the input, whether by name, by a link or by a redirection.
 - A reading that exits with 1 keeps a file that has anything in it, even if the disk fails, or the file was saved while the tape played.
 - `read` hears all of its input, and `age` refuses what it should, for header sizes that are 0, halved, a byte or two off, or left open.
