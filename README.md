@@ -121,24 +121,29 @@ These are for an hour of tape (12,722 patterns, and 318 to 389 MB) in the page c
 Each crossing's meaning depends on the one before, but the clock soon forgets how it started. So it runs in 16 lanes of a vector (src/lanes.stet), and a file is read in sections on up to eight cores (src/sections.stet). Each lane or section starts from a guess, and its result is used only from where its state equals the true one. A bad guess costs time, and changes no answer.
 
 ## What's proved, and what's tested
-The reader's proofs compare it with a *plain reader*, which takes one sample, one crossing and one bit at a time (`blocks_from` in src/reader.stet). They hold for any sound, and treat a spare as they do a block. The lemmas are in src/proofs/.
+The proofs cover the steps from patterns to samples, and from samples back to patterns. What surrounds those steps is only tested: reading the options and the pattern file and handing them on, the WAV header, the text that's printed, writing the bytes to disk, and passing the exit code to the shell.
+
+Two terms are used below:
+- The *plain reader* is a slow, simple version that takes one sample, one crossing and one bit at a time (`blocks_from` in src/reader.stet). The proofs about it hold for any sound, and treat a spare as they do a block. Their lemmas are in src/proofs/.
+- A reading is *perfect* if every pattern of the chosen recording came back, and either no other recording was heard or `--recording` was given.
 
 Proved:
 - **Blocks.** A block's 64 bytes decode to just what was put in them. They're accepted only if their CRC-32 is right, and a change to any one byte of a good block is always caught. The same goes for a spare, and neither is taken for the other.
-- **Recording.** Each pattern is recorded once, in order, numbered from 1 and with the right count. Each group's N spares follow it at once, in order. Every sample of a block or a spare is the biphase-mark code of the framing's bits, and those never have nine zeros in a row in a block's body. The WAV header, the silent leaders and the flip between two blocks are only tested.
-- **Framing.** Once a block's bits are read right, its frame is found as it went in, whatever bits came before or after. Blocks in a row give their own frames, in order, and no others.
-- **Reading.** The reader gives exactly the plain reader's blocks, however the sound is cut into pieces and whatever the lanes guess. Those are just the frames that the decoder accepts as a block or a spare.
-- **Sections.** A bookmark has all of the plain reader's state, and joined sections give the plain reader's blocks for the samples that they played, whatever they guessed. That they play the file's own samples, each once and in order, is only tested.
+- **Recording.** Each pattern is recorded once, in order, numbered from 1 and with the right count. Each group's N spares follow it at once, in order. The sound of each block and spare is the exact biphase-mark code of its bits, and no data can look like a lead-in. The silence at each end of the tape and the flip between two blocks are only tested.
+- **Framing.** Once a block's bits are read right, its 64 bytes are found as they went in, whatever bits came before or after. Blocks in a row give their own bytes, in order, and no others.
+- **Reading.** The reader gives exactly the plain reader's blocks, however the sound is cut into pieces and whatever the lanes guess. Each of those has passed its check.
+- **Sections.** Reading in sections on several cores also gives the plain reader's blocks, whatever the sections guess. That they're fed the file's own samples, each once and in order, is only tested.
 - **Polarity.** Inverting a tape's samples changes none of the blocks that are read from it. That `age --invert` does just that is only tested.
-- **No panic.** No sound makes the filter, the clock, the framer or the decoder panic, and the framer always has room. That leaves out the WAV header, the sections, rebuilding and the printing.
-- **Accounting.** The first 99 recordings are numbered by their first good blocks or spares. Each block that's given back is the first good copy of its number in the chosen recording, if one has been heard by then, and the numbers only rise. A number counts as lost only when the tape has ended with no good copy of it, so spares never cost a good block. `read` exits with 0 only if the reading is perfect, which it isn't if a block is missing, if there are none, or if there's another recording and none was chosen. It's only tested that every good block reaches this count, that the count is finished when the tape ends, that the text is right, and that a perfect reading does exit with 0.
-- **Rebuilding.** A pattern that's given back, rebuilt or not, is the one that was saved, so long as the blocks and spares that passed their check with its recording's id and its group are as they were recorded. Nothing else on the tape matters. No block with a good copy is listed as rebuilt. That a group with enough does get rebuilt, the weakest group's figure and the report's text are only tested.
-- **Refreshing.** The recorder is run once, on just the patterns that were given back, in order, with the spares asked for. `refresh` exits with 0 only if the reading is perfect. Those patterns are then all of the chosen recording's, just as they were saved, so long as the blocks and spares that passed their check with its id are as they were recorded. That the options reach the recorder, that the file is byte for byte the one that `read` and then `record` make, and that it has been saved when `refresh` exits with 0, are only tested.
-- **Outputs.** Files are written in only one way, and only after the check that the output isn't the input that the command opens. That the check knows a file through a link or a redirection is only tested.
-- **A better reading.** A reading that isn't perfect gives up on its save, unless its last look at the `-o` file found nothing to replace. `refresh` takes that look after it has recorded. That the look is right, and that giving up leaves the file alone, are only tested. The look can't see a file that another program saves in the moment after it.
-- **Memory.** Turning samples into blocks never allocates. Reading the file, starting a section, keeping the blocks after a gap and printing do, so the whole program's memory is only tested.
+- **No panic.** No sound can crash the steps that turn samples into blocks. That leaves out the sections, and ordering and rebuilding the blocks.
+- **Accounting.** The first 99 recordings are numbered by their first good blocks or spares. Patterns come back in order, none twice, and only from the chosen recording. Each is its block's first good copy, unless it was rebuilt before one turned up. A block counts as lost only when the tape has ended with no good copy of it, so spares never cost a good block. It's only tested that every block that the reader finds is counted, and that the count is finished when the tape ends.
+- **Exit code.** `read` and `refresh` choose exit code 0 only if the reading is perfect. That a perfect reading does get 0 is only tested.
+- **Rebuilding.** A pattern that comes back, rebuilt or not, is the one that was saved. That assumes that no damaged or foreign block or spare passes for one of its group, with a right CRC-32 and its recording's id. Nothing else on the tape matters. No block with a good copy is listed as rebuilt. That a group with enough does get rebuilt, and the weakest group's figure, are only tested.
+- **Refreshing.** The fresh tape is recorded from just the patterns that came back, in order. After a perfect reading, those are all of the chosen recording's, just as they were saved, on the same assumption as for rebuilding. It's only tested that the file is byte for byte what `read` and then `record` make, and that it has been saved when `refresh` exits with 0.
+- **Outputs.** A command starts to save only after checking that its output isn't its input. That the check sees through a link or a redirection is only tested. The check doesn't cover the hidden file that a killed save leaves behind. The next try at saving the same output deletes that file, even if it's the input (bug 2 in [REVIEWS.md](REVIEWS.md)).
+- **Keeping the old file.** A reading that isn't perfect is saved only if a last look at the `-o` file found nothing to replace. That the look is right, and that the file is otherwise left alone, are only tested. The look comes before the wait for the disk, which can be most of a `refresh`, and a file that's saved during that wait is replaced. So don't run two commands with the same `-o` at once (bug 1 in REVIEWS.md).
+- **Memory.** Turning samples into blocks never allocates. Reading the file, starting a section, keeping patterns after a gap or for `refresh`, and printing do, so the whole program's memory is only tested.
 
-The plain reader shares two pieces with the real one, so the proofs don't say that these are any good: the clock's rule for one crossing, and where between two samples a crossing falls. That's why getting the right bits off a tape is only tested.
+Getting the right bits off a tape is only tested, even for a clean one. The plain reader shares two pieces with the real one, and no proof says that these are any good: the clock's rule for one crossing, and where between two samples a crossing falls.
 
 Checked on every read of a file, with a panic if it fails:
 - The sections follow on from each other and cover the whole tape, and no section's reading takes the place of another that's still waiting.
